@@ -1,0 +1,24 @@
+# Notes
+
+## Open questions
+SPEC.md is a short brief. These are the answers that the program gives until the owner says otherwise.
+
+- **How many teachers make a preference "clear"?** At least 75% of those who handed in. The office may choose 60% to 100% when it creates an exam, and can't change it afterward.
+- **When are the teachers "divided" on a situation?** When fewer than half of its pairs of responses have a clear order. A situation with half or more is kept, and only its clear pairs count.
+- **How few teachers can make a key?** Three. With fewer, closing is refused and the exam stays open.
+- **Are bands fixed marks, or shares of the applicants?** Fixed marks, set when the exam is created, so one applicant's band never depends on another's answers.
+- **Does the seal end at closing?** No. The office sees the key and the scores, but never a ranking or a count of votes. The key still tells what most of the panel said, and with three teachers at 75% that is all of them.
+- **Who is the office?** One district's staff, who all see every exam. They hand out the tokens, so they are trusted not to answer in someone else's name.
+
+## Rules that must always hold
+1. I never lose points on a comparison that the teachers didn't clearly agree about.
+2. No applicant's answers change the key, mine included.
+3. A situation on which the teachers' preferences go in a circle counts for nobody.
+4. If you and I have the same whole-number score, we are in the same band.
+5. Nobody can read or alter the rankings that I handed in.
+6. There is no key until closing. Closing makes the key and scores everyone who handed in, all at once, and nothing about the exam changes afterward.
+
+## Other rules
+- If the teachers clearly prefer a to b and b to c, a against c still counts only if they clearly agree on that pair too.
+- A situation that is both circular and divided is reported as circular.
+- Someone who was invited but handed nothing in neither votes nor gets a score of zero.
