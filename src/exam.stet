@@ -1,0 +1,34 @@
+// What the hiring office writes: an exam's situations and its settings. None of it changes once the
+// exam is created.
+import json { Json }
+import unicode
+
+pub const max_situations = 100
+pub const max_responses = 8
+
+pub type Label = Text where it.size <= 200 and has_words(it), "must be 1 to 200 bytes, not blank"
+
+pub type Prompt = Text
+  where it.size <= 4_000 and has_words(it), "must be 1 to 4000 bytes, not blank"
+
+pub type ResponseText = Text
+  where it.size <= 1_000 and has_words(it), "must be 1 to 1000 bytes, not blank"
+
+fn has_words(text: Str) -> Bool { not unicode.trim(text).is_empty() }
+
+pub type Responses = List<ResponseText>
+  where 2 <= it.size <= max_responses, "must have 2 to 8 responses"
+
+pub data Situation is Json { topic: Label, prompt: Prompt, responses: Responses }
+
+pub type Situations = List<Situation>
+  where 1 <= it.size <= max_situations, "must have 1 to 100 situations"
+
+// The share of the teachers who have to put two responses in the same order for it to be clear.
+pub type AgreementPercent = Int where 60 <= it <= 100
+
+pub data Exam is Json {
+  title: Label,
+  agreement_percent: AgreementPercent = 75,
+  situations: Situations,
+}

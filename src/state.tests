@@ -1,0 +1,33 @@
+// These tests break each rule in `State.rules` on purpose. The routes never do, so nothing else
+// would notice if a rule were weakened or removed.
+import ./exam { Situation }
+
+// Returns the name of the rule that refuses this edit, if any does.
+fn broken_rule(before: State, user_id: Str, make_edit: fn(edit State)) -> Text? {
+  var after = copy before, tx = saved_state.fake_tx(user_id, Moment.epoch())
+  make_edit(edit after)
+  saved_state.run_rules(before, after, edit tx)
+  tx.broken_rule.map(rule => "{rule}")
+}
+
+fn sample_exam(title: Str) -> Exam {
+  Exam {
+    title,
+    situations: [Situation { topic: "Safety", prompt: "Fire", responses: ["Go", "Stay"] }],
+  }
+}
+
+fn open_exam() -> State {
+  var state = State {}
+  state.exams.insert("exam", sample_exam("Spring"))
+  state
+}
+
+test "an exam is never edited" {
+  rule = "an exam is never edited"
+  expect broken_rule(open_exam(), "office", state => state.exams.put("new", sample_exam("Fall")))
+    is none
+  expect broken_rule(open_exam(), "office", state => state.exams.put("exam", sample_exam("Fall")))
+    == rule
+  expect broken_rule(open_exam(), "office", state => state.exams.remove("exam")) == rule
+}
