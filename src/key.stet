@@ -1,0 +1,158 @@
+// Building the answer key. Nothing here is given an applicant's answers.
+import ./exam { AgreementPercent, Exam }
+import ./ranking { Letter, Ranking, Sheet, puts_above }
+
+pub data Comparison { better: Letter, worse: Letter }
+
+// Whether enough of the teachers' rankings of one situation make this comparison.
+pub fn is_clear(rankings: [Ranking], percent: AgreementPercent, comparison: Comparison) -> Bool {
+  votes = rankings.count(ranking => puts_above(ranking, comparison.better, comparison.worse))
+  votes > 0 and votes * 100 >= percent * rankings.size
+}
+
+// The teachers can't clearly prefer each of two responses to the other, and a preference that half
+// of them don't share is never clear.
+pub proof fn clear_means_a_majority(
+  rankings: [Ranking],
+  percent: AgreementPercent,
+  comparison: Comparison,
+) {
+  require is_clear(rankings, percent, comparison)
+
+  claim 2 * rankings.count(ranking => puts_above(ranking, comparison.better, comparison.worse))
+    > rankings.size
+  claim not is_clear(rankings, percent, Comparison {
+    better: comparison.worse,
+    worse: comparison.better,
+  })
+}
+
+// Each pair is judged by itself. A preference isn't inferred from two others.
+fn clear_comparisons(rankings: [Ranking], percent: AgreementPercent) -> List<Comparison> {
+  claim every comparison: Comparison {
+    result.has(comparison) == is_clear(rankings, percent, comparison)
+  }
+
+  claim every comparison: Comparison { result.count(other => other == comparison) <= 1 }
+
+  all_comparisons().filter(comparison => is_clear(rankings, percent, comparison))
+}
+
+fn all_comparisons() -> List<Comparison> {
+  claim every comparison: Comparison { result.count(other => other == comparison) == 1 }
+
+  Letter.all.flat_map(better => Letter.all.map(worse => Comparison { better, worse }))
+}
+
+// Preferences are circular if there's a group of responses in which each loses to another member.
+// Going from each loser to its winner then has to come back to a response that was already visited.
+pub spec fn is_circle(comparisons: [Comparison], group: [Letter]) -> Bool {
+  group.size > 0 and every worse in group {
+    any comparison in comparisons { comparison.worse == worse and group.has(comparison.better) }
+  }
+}
+
+// Sets aside the responses that lose to none of the rest, for as long as there are any.
+fn is_circular(comparisons: [Comparison]) -> Bool {
+  claim result == any group: [Letter] { is_circle(comparisons, group) }
+
+  var left: List<Letter> = copy Letter.all
+  loop {
+    invariant every group: [Letter] {
+      if is_circle(comparisons, group) {
+        every letter in group { left.has(letter) }
+      }
+    }
+
+    decreases left.size
+
+    losers =
+      left.filter(letter => comparisons.any(it => it.worse == letter and left.has(it.better)))
+    if losers.size == left.size { break }
+    left = losers
+  }
+
+  prove left.is_empty() or is_circle(comparisons, left)
+  not left.is_empty()
+}
+
+pub type Verdict = kept | divided | circular
+
+// What the teachers made of one situation.
+pub data Finding { verdict: Verdict, clear: List<Comparison> }
+
+// The comparisons that applicants are scored on.
+pub fn Finding.counted(self) -> [Comparison] {
+  claim result == if @verdict is :kept { @clear[..] } else { [] }
+
+  if @verdict is :kept { @clear } else { [] }
+}
+
+pub fn judge(rankings: [Ranking], response_count: Size, percent: AgreementPercent) -> Finding {
+  claim every comparison: Comparison {
+    result.clear.has(comparison) == is_clear(rankings, percent, comparison)
+  }
+
+  claim (result.verdict is :circular) == any group: [Letter] { is_circle(result.clear, group) }
+  claim if result.verdict is not :circular {
+    (result.verdict is :kept) == (4 * result.clear.size >= response_count * (response_count - 1))
+  }
+
+  clear = clear_comparisons(rankings, percent)
+  pair_count = response_count * (response_count - 1) / 2
+  verdict: Verdict = if is_circular(clear) {
+    :circular
+  } else if 2 * clear.size < pair_count {
+    :divided
+  } else {
+    :kept
+  }
+
+  Finding { verdict, clear }
+}
+
+// However long the circle, nobody is scored on a situation that has one. In `circle`, the teachers
+// clearly prefer each response to the next, and the last to the first.
+pub proof fn a_circle_counts_for_nobody(
+  rankings: [Ranking],
+  response_count: Size,
+  percent: AgreementPercent,
+  circle: [Letter],
+) {
+  require circle.size > 0
+  require every at in 0..circle.size {
+    is_clear(rankings, percent, Comparison {
+      better: circle[if at == 0 { circle.size - 1 } else { at - 1 }],
+      worse: circle[at],
+    })
+  }
+
+  claim judge(rankings, response_count, percent).counted().is_empty()
+
+  prove is_circle(judge(rankings, response_count, percent).clear, circle)
+}
+
+// A finding for each of the exam's situations, in order.
+pub type Key = List<Finding>
+
+pub fn rankings_of(panel: [Sheet], situation: Size) -> List<Ranking> {
+  claim result.size == panel.size
+    and every at in 0..panel.size { result[at] == panel[at][situation] }
+
+  panel.map(sheet => sheet[situation])
+}
+
+// `panel` is the teachers' sheets.
+pub fn build_key(exam: Exam, panel: [Sheet]) -> Key {
+  claim result.size == exam.situations.size
+  claim every at, situation in exam.situations {
+    result[at] == judge(rankings_of(panel, at), situation.responses.size, exam.agreement_percent)
+  }
+
+  var key = Key()
+  for at, situation in exam.situations {
+    key.push(judge(rankings_of(panel, at), situation.responses.size, exam.agreement_percent))
+  }
+
+  key
+}
