@@ -16,6 +16,8 @@ pub type ResponseText = Text
 
 fn has_words(text: Str) -> Bool { not unicode.trim(text).is_empty() }
 
+pub type ResponseCount = Int where 2 <= it <= max_responses
+
 pub type Responses = List<ResponseText>
   where 2 <= it.size <= max_responses, "must have 2 to 8 responses"
 

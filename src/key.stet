@@ -1,5 +1,5 @@
 // Building the answer key. Nothing here is given an applicant's answers.
-import ./exam { AgreementPercent, Exam }
+import ./exam { AgreementPercent, Exam, ResponseCount }
 import ./ranking { Letter, Ranking, Sheet, puts_above }
 
 pub data Comparison { better: Letter, worse: Letter }
@@ -88,7 +88,11 @@ pub fn Finding.counted(self) -> [Comparison] {
   if @verdict is :kept { @clear } else { [] }
 }
 
-pub fn judge(rankings: [Ranking], response_count: Size, percent: AgreementPercent) -> Finding {
+pub fn judge(
+  rankings: [Ranking],
+  response_count: ResponseCount,
+  percent: AgreementPercent,
+) -> Finding {
   claim every comparison: Comparison {
     result.clear.has(comparison) == is_clear(rankings, percent, comparison)
   }
@@ -115,7 +119,7 @@ pub fn judge(rankings: [Ranking], response_count: Size, percent: AgreementPercen
 // clearly prefer each response to the next, and the last to the first.
 pub proof fn a_circle_counts_for_nobody(
   rankings: [Ranking],
-  response_count: Size,
+  response_count: ResponseCount,
   percent: AgreementPercent,
   circle: [Letter],
 ) {

@@ -1,0 +1,93 @@
+// Scoring an applicant's sheet against the key. Each comparison that counts is worth one point.
+import ./exam { AgreementPercent, Exam, ResponseCount }
+import ./key { Comparison, Finding, Key, build_key, is_clear, judge, rankings_of }
+import ./ranking { Ranking, Sheet, puts_above }
+
+pub type Score = Int where 0 <= it <= 100
+
+// Rounds down, so that 100 means that no point was lost. With no points to earn, there's no score.
+pub fn score_of(earned: Size, possible: Size) -> Score? {
+  require earned <= possible
+
+  claim (result is none) == (possible == 0)
+  claim if result is some(score) { score * possible <= 100 * earned < (score + 1) * possible }
+
+  if possible == 0 { none } else { 100 * earned / possible }
+}
+
+pub fn follows(ranking: Ranking, comparison: Comparison) -> Bool {
+  puts_above(ranking, comparison.better, comparison.worse)
+}
+
+fn points_for(finding: Finding, ranking: Ranking) -> Size {
+  claim result == finding.counted().count(comparison => follows(ranking, comparison))
+  claim result <= finding.counted().size
+
+  finding.counted().count(comparison => follows(ranking, comparison))
+}
+
+pub fn possible_points(key: Key) -> Size { key.sum(finding => finding.counted().size) }
+
+// `points` has the points that were earned on each situation.
+pub data Marks { points: List<Size>, score: Score? }
+
+pub fn mark(key: Key, sheet: Sheet) -> Marks {
+  require sheet.size == key.size
+
+  claim result.points.size == key.size
+  claim every at, finding in key { result.points[at] == points_for(finding, sheet[at]) }
+  spec possible = key.sum(finding => finding.counted().size)
+  claim (result.score is none) == (possible == 0)
+  claim if result.score is some(score) {
+    score * possible <= 100 * result.points.sum() < (score + 1) * possible
+  }
+
+  var points = List<Size>()
+  for at, finding in key { points.push(points_for(finding, sheet[at])) }
+
+  Marks { score: score_of(points.sum(), possible_points(key)), points }
+}
+
+// Nobody loses a point where the teachers didn't clearly agree: if two applicants differ only on
+// such comparisons, they earn the same.
+pub proof fn unclear_comparisons_cost_nothing(
+  teachers: [Ranking],
+  response_count: ResponseCount,
+  percent: AgreementPercent,
+  mine: Ranking,
+  yours: Ranking,
+) {
+  require every comparison: Comparison {
+    if is_clear(teachers, percent, comparison) {
+      follows(mine, comparison) == follows(yours, comparison)
+    }
+  }
+
+  spec finding = judge(teachers, response_count, percent)
+  claim points_for(finding, mine) == points_for(finding, yours)
+}
+
+// An applicant who never goes against a clear preference gets 100, if the exam has a score at all.
+pub proof fn agreeing_with_the_teachers_scores_100(exam: Exam, panel: [Sheet], sheet: Sheet) {
+  require sheet.size == exam.situations.size
+  require every other in panel { other.size == sheet.size }
+  require every at, ranking in sheet {
+    every comparison: Comparison {
+      if is_clear(rankings_of(panel, at), exam.agreement_percent, comparison) {
+        follows(ranking, comparison)
+      }
+    }
+  }
+
+  claim if build_key(exam, panel) returns key and mark(key, sheet) returns marks {
+    marks.score is none | some(100)
+  }
+
+  if build_key(exam, panel) returns key {
+    prove every at, finding in key { points_for(finding, sheet[at]) == finding.counted().size }
+    if mark(key, sheet) returns marks {
+      prove marks.points == key.map(finding => finding.counted().size)
+      prove marks.points.sum() == key.sum(finding => finding.counted().size)
+    }
+  }
+}
