@@ -1,20 +1,17 @@
 // What the hiring office writes: an exam's situations and its settings. None of it changes once the
 // exam is created.
 import json { Json }
-import unicode
+import ./bands { Bands, default_bands }
+import ./label { Label, has_words }
 
 pub const max_situations = 100
 pub const max_responses = 8
-
-pub type Label = Text where it.size <= 200 and has_words(it), "must be 1 to 200 bytes, not blank"
 
 pub type Prompt = Text
   where it.size <= 4_000 and has_words(it), "must be 1 to 4000 bytes, not blank"
 
 pub type ResponseText = Text
   where it.size <= 1_000 and has_words(it), "must be 1 to 1000 bytes, not blank"
-
-fn has_words(text: Str) -> Bool { not unicode.trim(text).is_empty() }
 
 pub type ResponseCount = Int where 2 <= it <= max_responses
 
@@ -32,5 +29,6 @@ pub type AgreementPercent = Int where 60 <= it <= 100
 pub data Exam is Json {
   title: Label,
   agreement_percent: AgreementPercent = 75,
+  bands: Bands = default_bands,
   situations: Situations,
 }

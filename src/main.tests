@@ -44,3 +44,25 @@ test "an exam that can't be given is refused, with the field at fault" with scen
     expect office().post("/exams", `{"title":"Empty","situations":[]}`).status() == 400
   })
 }
+
+fn exam_with_bands(bands: Str) -> Text {
+  exam_json.replace(`"title"`, `"bands":` + bands + `,"title"`)
+}
+
+const pass_or_fail = `[{"name":"pass","min_score":66},{"name":"fail","min_score":0}]`
+
+test "bands have to give every score exactly one name" with scenarios {
+  with_server(() => {
+    expect office().post("/exams", exam_with_bands(pass_or_fail)).status() == 201
+    for bands in [
+      "[]",
+      pass_or_fail.replace(":0", ":1"),
+      pass_or_fail.replace(":66", ":0"),
+      pass_or_fail.replace("fail", "PASS "),
+      pass_or_fail.replace("[", `[{"name":"near","min_score":60},`),
+    ] {
+      reply = office().post("/exams", exam_with_bands(bands))
+      expect reply.status() == 400 and reply.text_at("field") == "bands"
+    }
+  })
+}

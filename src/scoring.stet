@@ -1,9 +1,8 @@
 // Scoring an applicant's sheet against the key. Each comparison that counts is worth one point.
+import ./bands { Score }
 import ./exam { AgreementPercent, Exam, ResponseCount }
 import ./key { Comparison, Finding, Key, build_key, is_clear, judge, rankings_of }
 import ./ranking { Ranking, Sheet, puts_above }
-
-pub type Score = Int where 0 <= it <= 100
 
 // Rounds down, so that 100 means that no point was lost. With no points to earn, there's no score.
 pub fn score_of(earned: Size, possible: Size) -> Score? {

@@ -1,0 +1,9 @@
+// Short texts that name something: an exam, a topic, a band or a person.
+import unicode
+
+pub type Label = Text where it.size <= 200 and has_words(it), "must be 1 to 200 bytes, not blank"
+
+pub fn has_words(text: Str) -> Bool { not unicode.trim(text).is_empty() }
+
+// Two labels name the same thing if they differ only in case or in the spaces around them.
+pub fn label_key(label: Str) -> Text { unicode.name_key(label) }
