@@ -1,12 +1,19 @@
-// The office's routes for writing exams.
+// The office's routes for creating and finding exams.
+import error
 import json { Json }
 import server/http { Created, Request, Response }
 import server/verbs { Verbs }
 import ./access { Office }
+import ./bands { Band }
 import ./exam { Exam }
+import ./paging { PageQuery }
+import ./paper { Question }
 import ./state { database }
 
 pub fn add_routes(edit router: http.Router<Text>) {
+  router.read("GET /exams", list)
+  router.read("GET /exams/:exam_id", show)
+
   // The largest exam fits even if each of its bytes is sent as a six-byte JSON escape.
   router.with(
     http.Options { max_body: 8 << 20, cpu: 2s },
@@ -22,5 +29,39 @@ fn create(office: Office, request: Request, exam: Exam) -> Response {
     id = tx.new_id()
     state.exams.insert(id, exam)
     Created(CreatedExam { id }).respond()
+  })
+}
+
+data ExamEntry is Json { id: Text, title: Text }
+
+data ExamPage { exams: List<ExamEntry>, next: Text? }
+ExamPage is Json { writes_null = true }
+
+fn list(_: Office, request: Request, query: PageQuery) -> ExamPage {
+  database.read(request, state => {
+    page = state.exams.all()
+      .page(query.from, query.limit, (id, exam) => ExamEntry { id, title: exam.title })
+    ExamPage { exams: page.items, next: page.next }
+  })
+}
+
+data ExamDetails is Json {
+  id: Text,
+  title: Text,
+  agreement_percent: Int,
+  bands: List<Band>,
+  situations: List<Question>,
+}
+
+fn show(_: Office, request: Request, exam_id: Str) -> ExamDetails {
+  database.read(request, state => {
+    exam = error.found(state.exams.get(exam_id))
+    ExamDetails {
+      id: exam_id,
+      title: exam.title,
+      agreement_percent: exam.agreement_percent,
+      bands: exam.bands,
+      situations: paper.questions(exam),
+    }
   })
 }

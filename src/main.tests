@@ -66,3 +66,31 @@ test "bands have to give every score exactly one name" with scenarios {
     }
   })
 }
+
+// Returns the new exam's path.
+fn create_exam(body: Str = exam_json) -> Text {
+  "/exams/{office().post("/exams", body).text_at("id")}"
+}
+
+test "an exam is shown with its defaults, numbers and letters" with scenarios {
+  with_server(() => {
+    shown = office().get(create_exam())
+    expect shown.int_at("agreement_percent") == 75 and shown.int_at("bands.size") == 4
+    expect shown.int_at("situations.1.number") == 2
+    expect shown.json_at("situations.1.responses.2") == `{"letter":"c","text":"Ignore it"}`
+    expect office().get("/exams/missing").status() == 404
+  })
+}
+
+test "exams are listed in pages, oldest first" with scenarios {
+  with_server(() => {
+    for title in ["One", "Two", "Three"] {
+      _ = create_exam(exam_json.replace("Spring hiring", title))
+    }
+
+    first = office().get("/exams?limit=2")
+    expect first.int_at("exams.size") == 2 and first.text_at("exams.0.title") == "One"
+    second = office().get("/exams?limit=2&from={first.text_at("next")}")
+    expect second.text_at("exams.0.title") == "Three" and second.json_at("next") == "null"
+  })
+}
