@@ -8,11 +8,15 @@ import server/config
 import server/http
 import server/saved_state
 import ./access
+import ./answer_routes
 import ./exam_routes
+import ./invitation_routes
 import ./state { database }
 
 fn add_routes(edit router: http.Router<Text>) {
   exam_routes.add_routes(edit router)
+  invitation_routes.add_routes(edit router)
+  answer_routes.add_routes(edit router)
   router.health("/healthz", () => true)
 }
 
@@ -21,7 +25,11 @@ fn main() {
   host = settings.host("HOST") else "127.0.0.1"
   port = settings.port("PORT") else 8080
   office_tokens = config.tokens_from_env("OFFICE_TOKENS")
-  http_config = http.Config { max_body: 65_536, staff_role: access.office_role }
+  http_config = http.Config {
+    max_body: 65_536,
+    staff_role: access.office_role,
+    logged_params: ["exam_id", "id"],
+  }
 
   // Check the settings first, since opening the data may upgrade it, and that can't be undone.
   http_config.validate(host)

@@ -1,5 +1,6 @@
 // These tests run the real server on a simulated network, disk and clock.
-import server/scenarios { TestClient, anonymous, as_user }
+import json
+import server/scenarios { Reply, TestClient, anonymous, as_user }
 
 const office_token = "the-hiring-office-test-token"
 
@@ -92,5 +93,49 @@ test "exams are listed in pages, oldest first" with scenarios {
     expect first.int_at("exams.size") == 2 and first.text_at("exams.0.title") == "One"
     second = office().get("/exams?limit=2&from={first.text_at("next")}")
     expect second.text_at("exams.0.title") == "Three" and second.json_at("next") == "null"
+  })
+}
+
+fn send_invitation(exam: Str, name: Str, role: Str) -> Reply {
+  office().post("{exam}/participants", json.object().put("name", name).put("role", role).finish())
+}
+
+// `path` is where the office withdraws them.
+data Person { client: TestClient, path: Text }
+
+fn invite(exam: Str, name: Str, role: Str) -> Person {
+  reply = send_invitation(exam, name, role)
+  Person {
+    client: as_user(name).with_login(reply),
+    path: "{exam}/participants/{reply.text_at("id")}",
+  }
+}
+
+test "an invitation opens its own exam's paper, until it's withdrawn" with scenarios {
+  with_server(() => {
+    (other, exam) = (create_exam(exam_json.replace("Spring", "Fall")), create_exam())
+    ann = invite(exam, "ann", "teacher")
+    paper = ann.client.get("/paper")
+    expect paper.text_at("title") == "Spring hiring" and paper.text_at("role") == "teacher"
+    expect paper.json_at("situations") == office().get(exam).json_at("situations")
+    expect ann.client.get(exam).status() == 403 and office().get("/paper").status() == 403
+    expect office().get("{exam}/participants").text_at("participants.0.name") == "ann"
+    expect office().get("{other}/participants").int_at("participants.size") == 0
+
+    expect office().delete(ann.path.replace(exam, other)).status() == 404
+    expect office().delete(ann.path).status() == 204
+    expect ann.client.get("/paper").status() == 401
+    expect send_invitation(exam, "ann", "applicant").status() == 201
+  })
+}
+
+test "nobody is invited to an exam twice, in either role" with scenarios {
+  with_server(() => {
+    exam = create_exam()
+    _ = invite(exam, "Ann Lee", "teacher")
+    expect send_invitation(exam, " ann lee", each("teacher", "applicant")).text_at("error")
+      == "already_invited"
+    expect send_invitation(create_exam(), "Ann Lee", "teacher").status() == 201
+    expect send_invitation("/exams/missing", "Bo", "teacher").status() == 404
   })
 }

@@ -1,20 +1,54 @@
 // The stored data, and the rules that every change to it has to pass.
+import error
 import server/saved_state { Tx }
 import server/store
 import ./exam { Exam }
+import ./participant { Participant, ParticipantIndexes }
 
-pub type State { pub exams: store.Table<Text, Exam> = store.Table() }
+pub type State {
+  pub exams: store.Table<Text, Exam> = store.Table(),
+  pub participants: store.Table<Text, Participant, store.InMemory, ParticipantIndexes> =
+    store.Table(),
+}
+
 pub State is store.Tables
 
 pub const database = saved_state.Database<State>.new()
 
+pub fn State.invited_count(self, exam_id: Str, role: participant.Role) -> Int {
+  @participants.count_by(it => it.role, (exam_id, role.name))
+}
+
 pub State is saved_state.Stored {
+  // An invitation may be withdrawn while a request that used its token is still running.
+  fn check_caller(self, user: saved_state.AppUser, _now: Moment) {
+    if user.key_hash is not none and not @participants.has(user.id) {
+      fail error.new(401, "This invitation was withdrawn.", code: "withdrawn")
+    }
+  }
+
   fn rules(before: State, after: State, edit tx: Tx) {
     // A new table won't compile until it's listed here.
-    State { exams } = after
+    State { exams, participants } = after
 
     // Rankings refer to situations and responses by position, so an edit would change their
     // meaning.
     tx.guard_rule("an exam is never edited", exams.all_old_rows(before.exams, _ => false))
+
+    // Otherwise an applicant could be made a teacher after handing in.
+    roles_are_fixed =
+      participants.all_changes(before.participants, (_, was, now) => was is none or now is none)
+    tx.guard_rule("an invitation is never edited", roles_are_fixed)
+
+    within_limits = participants.all_new_values(
+      before.participants,
+      it => (it.exam_id, it.role),
+      ((exam_id, role)) => { after.invited_count(exam_id, role) <= role.max_per_exam },
+    )
+    tx.guard_rule(
+      "an exam has room",
+      within_limits,
+      message: "The exam has no room for more people in that role.",
+    )
   }
 }

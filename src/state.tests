@@ -1,6 +1,8 @@
 // These tests break each rule in `State.rules` on purpose. The routes never do, so nothing else
 // would notice if a rule were weakened or removed.
+import sha256
 import ./exam { Situation }
+import ./participant { Role }
 
 // Returns the name of the rule that refuses this edit, if any does.
 fn broken_rule(before: State, user_id: Str, make_edit: fn(edit State)) -> Text? {
@@ -30,4 +32,34 @@ test "an exam is never edited" {
   expect broken_rule(open_exam(), "office", state => state.exams.put("exam", sample_exam("Fall")))
     == rule
   expect broken_rule(open_exam(), "office", state => state.exams.remove("exam")) == rule
+}
+
+fn invite(edit state: State, id: Str, role: Role) {
+  state.participants.put(id, Participant {
+    exam_id: "exam",
+    role,
+    name: id,
+    token_hash: sha256.sha256(id),
+  })
+}
+
+test "an invitation is never edited" {
+  var before = open_exam()
+  invite(edit before, "ann", :applicant)
+  expect broken_rule(before, "office", state => state.participants.remove("ann")) is none
+  expect broken_rule(before, "office", state => invite(edit state, "ann", :teacher))
+    == "an invitation is never edited"
+}
+
+test "an exam has room for 200 teachers and 5,000 applicants" {
+  (role, limit) = each((Role.teacher, 200), (Role.applicant, 5_000))
+  var before = open_exam()
+  for number in 1..limit { invite(edit before, "{number}", role) }
+
+  expect broken_rule(before, "office", state => invite(edit state, "ann", role)) is none
+  expect broken_rule(
+    before,
+    "office",
+    state => for id in ["ann", "bo"] { invite(edit state, id, role) },
+  ) == "The exam has no room for more people in that role."
 }

@@ -1,0 +1,62 @@
+// The office's routes for choosing who takes part in an exam.
+import error
+import json { Json }
+import server/auth
+import server/http { Created, Request, Response }
+import server/verbs { Verbs }
+import ./access { Office }
+import ./label { Label }
+import ./paging { PageQuery }
+import ./participant { Participant, Role }
+import ./state { database }
+
+pub fn add_routes(edit router: http.Router<Text>) {
+  router.write("POST /exams/:exam_id/participants", invite)
+  router.read("GET /exams/:exam_id/participants", list)
+  router.write("DELETE /exams/:exam_id/participants/:id", withdraw)
+}
+
+data Invitation is Json { name: Label, role: Role }
+data ParticipantEntry is Json { id: Text, name: Text, role: Role }
+
+fn invite(office: Office, request: Request, exam_id: Str, invitation: Invitation) -> Response {
+  database.write(request, office, (state, tx) => {
+    if not state.exams.has(exam_id) { fail error.not_found() }
+
+    Invitation { name, role } = invitation
+    (id, token) = (tx.new_id(), auth.new_token())
+    person = Participant { exam_id, role, name, token_hash: token.hash }
+    if state.participants.has_conflict(id, person) {
+      fail error.conflict("Someone of that name is already invited.", code: "already_invited")
+    }
+
+    state.participants.insert(id, person)
+    Created(ParticipantEntry { id, name, role }).respond().with_token("token", token)
+  })
+}
+
+data ParticipantPage { participants: List<ParticipantEntry>, next: Text? }
+ParticipantPage is Json { writes_null = true }
+
+fn list(_: Office, request: Request, exam_id: Str, query: PageQuery) -> ParticipantPage {
+  database.read(request, state => {
+    if not state.exams.has(exam_id) { fail error.not_found() }
+
+    page = state.participants
+      .all_with_key(it => it.exam, exam_id)
+      .page(query.from, query.limit, (id, person) => {
+        ParticipantEntry { id, name: person.name, role: person.role }
+      })
+
+    ParticipantPage { participants: page.items, next: page.next }
+  })
+}
+
+fn withdraw(office: Office, request: Request, exam_id: Str, id: Str) -> Response {
+  database.write(request, office, (state, _) => {
+    if state.participants.get(id)?.exam_id != exam_id { fail error.not_found() }
+
+    state.participants.remove(id)
+    http.empty(204)
+  })
+}
