@@ -8,7 +8,8 @@ import ./bands { Band }
 import ./exam { Exam }
 import ./paging { PageQuery }
 import ./paper { Question }
-import ./state { database }
+import ./participant { Role }
+import ./state { State, database }
 
 pub fn add_routes(edit router: http.Router<Text>) {
   router.read("GET /exams", list)
@@ -45,11 +46,15 @@ fn list(_: Office, request: Request, query: PageQuery) -> ExamPage {
   })
 }
 
+data Turnout is Json { invited: Int, handed_in: Int }
+
 data ExamDetails is Json {
   id: Text,
   title: Text,
   agreement_percent: Int,
   bands: List<Band>,
+  teachers: Turnout,
+  applicants: Turnout,
   situations: List<Question>,
 }
 
@@ -61,7 +66,16 @@ fn show(_: Office, request: Request, exam_id: Str) -> ExamDetails {
       title: exam.title,
       agreement_percent: exam.agreement_percent,
       bands: exam.bands,
+      teachers: turnout(state, exam_id, :teacher),
+      applicants: turnout(state, exam_id, :applicant),
       situations: paper.questions(exam),
     }
   })
+}
+
+fn turnout(state: State, exam_id: Str, role: Role) -> Turnout {
+  Turnout {
+    invited: state.invited_count(exam_id, role),
+    handed_in: state.vault.count(exam_id, role),
+  }
 }

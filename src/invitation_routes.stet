@@ -17,7 +17,7 @@ pub fn add_routes(edit router: http.Router<Text>) {
 }
 
 data Invitation is Json { name: Label, role: Role }
-data ParticipantEntry is Json { id: Text, name: Text, role: Role }
+data ParticipantEntry is Json { id: Text, name: Text, role: Role, handed_in: Bool }
 
 fn invite(office: Office, request: Request, exam_id: Str, invitation: Invitation) -> Response {
   database.write(request, office, (state, tx) => {
@@ -31,7 +31,9 @@ fn invite(office: Office, request: Request, exam_id: Str, invitation: Invitation
     }
 
     state.participants.insert(id, person)
-    Created(ParticipantEntry { id, name, role }).respond().with_token("token", token)
+    Created(ParticipantEntry { id, name, role, handed_in: false })
+      .respond()
+      .with_token("token", token)
   })
 }
 
@@ -45,7 +47,12 @@ fn list(_: Office, request: Request, exam_id: Str, query: PageQuery) -> Particip
     page = state.participants
       .all_with_key(it => it.exam, exam_id)
       .page(query.from, query.limit, (id, person) => {
-        ParticipantEntry { id, name: person.name, role: person.role }
+        ParticipantEntry {
+          id,
+          name: person.name,
+          role: person.role,
+          handed_in: state.vault.has_sheet(id, person),
+        }
       })
 
     ParticipantPage { participants: page.items, next: page.next }
@@ -54,8 +61,10 @@ fn list(_: Office, request: Request, exam_id: Str, query: PageQuery) -> Particip
 
 fn withdraw(office: Office, request: Request, exam_id: Str, id: Str) -> Response {
   database.write(request, office, (state, _) => {
-    if state.participants.get(id)?.exam_id != exam_id { fail error.not_found() }
+    person = error.found(state.participants.get(id))
+    if person.exam_id != exam_id { fail error.not_found() }
 
+    state.vault.discard(id, person)
     state.participants.remove(id)
     http.empty(204)
   })

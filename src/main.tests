@@ -1,5 +1,6 @@
 // These tests run the real server on a simulated network, disk and clock.
 import json
+import tasks
 import server/scenarios { Reply, TestClient, anonymous, as_user }
 
 const office_token = "the-hiring-office-test-token"
@@ -137,5 +138,70 @@ test "nobody is invited to an exam twice, in either role" with scenarios {
       == "already_invited"
     expect send_invitation(create_exam(), "Ann Lee", "teacher").status() == 201
     expect send_invitation("/exams/missing", "Bo", "teacher").status() == 404
+  })
+}
+
+// `words` has a ranking for each situation, as in "abc cab bca".
+fn Person.hand_in(self, words: Str) -> Reply {
+  rankings = words.words().map(word => word.chars.map(letter => "{letter}"))
+  @client.post("/answers", json.object().put("rankings", rankings).finish())
+}
+
+test "a sheet is handed in once, and goes when its owner is withdrawn" with scenarios {
+  with_server(() => {
+    (exam, role) = (create_exam(), each("teacher", "applicant"))
+    ann = invite(exam, "ann", role)
+    expect ann.client.get("/paper").json_at("handed_in") == "false"
+    expect ann.hand_in("abc abc abc").status() == 204
+    expect ann.hand_in("cba cba cba").text_at("error") == "already_handed_in"
+    expect ann.client.get("/paper").json_at("handed_in") == "true"
+    expect office().get("{exam}/participants").json_at("participants.0.handed_in") == "true"
+    expect office().get(exam).json_at("{role}s") == `{"invited":1,"handed_in":1}`
+
+    expect office().delete(ann.path).status() == 204
+    expect office().get(exam).json_at("{role}s") == `{"invited":0,"handed_in":0}`
+  })
+}
+
+test "a sheet has to rank every response of every situation just once" with scenarios {
+  with_server(() => {
+    ann = invite(create_exam(), "ann", "applicant")
+    for (words, field) in [
+      ("", "rankings"),
+      ("abc abc", "rankings"),
+      ("abc abc abc abc", "rankings"),
+      ("abc ab abc", "rankings[1]"),
+      ("abc abcd abc", "rankings[1]"),
+      ("abc abc abd", "rankings[2]"),
+      ("aab abc abc", "rankings[0]"),
+      ("abz abc abc", "rankings[0][2]"),
+    ] {
+      reply = ann.hand_in(words)
+      expect reply.status() == 400 and reply.text_at("field") == field
+    }
+
+    expect ann.hand_in("abc abc abc").status() == 204
+  })
+}
+
+test "of two sheets that one person sends at once, only one is taken" with scenarios {
+  with_server(() => {
+    ann = invite(create_exam(), "ann", "teacher")
+    sheets = ["abc abc abc", "cba cba cba"]
+    statuses = simulate(only: [], () => tasks.map_index(2, at => ann.hand_in(sheets[at]).status()))
+    expect statuses.sorted() == [204, 409]
+  })
+}
+
+test "a sheet that races with its owner's withdrawal isn't kept" with scenarios {
+  with_server(() => {
+    exam = create_exam()
+    ann = invite(exam, "ann", "teacher")
+    statuses = simulate(only: [], () => tasks.map_index(2, at => {
+      if at == 0 { office().delete(ann.path).status() } else { ann.hand_in("abc abc abc").status() }
+    }))
+
+    expect statuses[0] == 204 and statuses[1] is 204 | 401
+    expect office().get(exam).int_at("teachers.handed_in") == 0
   })
 }

@@ -19,3 +19,8 @@ pub fn puts_above(ranking: Ranking, better: Letter, worse: Letter) -> Bool {
 
   ranking.find(better) is some(first) and ranking.find(worse) is some(second) and first < second
 }
+
+// Since a ranking repeats no letter, this means that it has each of the situation's just once.
+pub fn ranks_all(ranking: Ranking, response_count: Size) -> Bool {
+  ranking.size == response_count and ranking.all(letter => Int(letter) < response_count)
+}

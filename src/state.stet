@@ -4,11 +4,13 @@ import server/saved_state { Tx }
 import server/store
 import ./exam { Exam }
 import ./participant { Participant, ParticipantIndexes }
+import ./vault { Vault }
 
 pub type State {
   pub exams: store.Table<Text, Exam> = store.Table(),
   pub participants: store.Table<Text, Participant, store.InMemory, ParticipantIndexes> =
     store.Table(),
+  pub vault: Vault = Vault(),
 }
 
 pub State is store.Tables
@@ -29,7 +31,7 @@ pub State is saved_state.Stored {
 
   fn rules(before: State, after: State, edit tx: Tx) {
     // A new table won't compile until it's listed here.
-    State { exams, participants } = after
+    State { exams, participants, vault } = after
 
     // Rankings refer to situations and responses by position, so an edit would change their
     // meaning.
@@ -39,6 +41,27 @@ pub State is saved_state.Stored {
     roles_are_fixed =
       participants.all_changes(before.participants, (_, was, now) => was is none or now is none)
     tx.guard_rule("an invitation is never edited", roles_are_fixed)
+
+    // The role decides which table a sheet is in, and so whether it goes into the key.
+    own_sheets = vault.all_changes(before.vault, change => {
+      if not change.exists { return true }
+      person = participants.get(change.id) else return false
+      change.id == tx.user_id and person.exam_id == change.exam_id and person.role == change.role
+    })
+
+    tx.guard_rule("people hand in only their own sheet, in their own role", own_sheets)
+
+    sheets_are_final = vault.all_changes(before.vault, change => {
+      not change.existed or not (change.exists or participants.has(change.id))
+    })
+
+    tx.guard_rule("a sheet stays as it is unless its invitation is withdrawn", sheets_are_final)
+
+    no_sheet_is_left = participants.all_changes(before.participants, (id, was, now) => {
+      not (now is none and was is some(person) and vault.has_sheet(id, person))
+    })
+
+    tx.guard_rule("a withdrawn person's sheet is discarded", no_sheet_is_left)
 
     within_limits = participants.all_new_values(
       before.participants,

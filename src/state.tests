@@ -3,6 +3,7 @@
 import sha256
 import ./exam { Situation }
 import ./participant { Role }
+import ./samples { rankings_in }
 
 // Returns the name of the rule that refuses this edit, if any does.
 fn broken_rule(before: State, user_id: Str, make_edit: fn(edit State)) -> Text? {
@@ -34,13 +35,12 @@ test "an exam is never edited" {
   expect broken_rule(open_exam(), "office", state => state.exams.remove("exam")) == rule
 }
 
+fn person_named(id: Str, role: Role) -> Participant {
+  Participant { exam_id: "exam", role, name: id, token_hash: sha256.sha256(id) }
+}
+
 fn invite(edit state: State, id: Str, role: Role) {
-  state.participants.put(id, Participant {
-    exam_id: "exam",
-    role,
-    name: id,
-    token_hash: sha256.sha256(id),
-  })
+  state.participants.put(id, person_named(id, role))
 }
 
 test "an invitation is never edited" {
@@ -62,4 +62,35 @@ test "an exam has room for 200 teachers and 5,000 applicants" {
     "office",
     state => for id in ["ann", "bo"] { invite(edit state, id, role) },
   ) == "The exam has no room for more people in that role."
+}
+
+test "people hand in only their own sheet, in their own role" {
+  rule = "people hand in only their own sheet, in their own role"
+  var before = open_exam()
+  invite(edit before, "ann", :applicant)
+  (ann, sheet) = (person_named("ann", :applicant), rankings_in("ab"))
+
+  expect broken_rule(before, "ann", state => state.vault.seal("ann", ann, sheet)) is none
+  expect broken_rule(before, "office", state => state.vault.seal("ann", ann, sheet)) == rule
+  expect broken_rule(before, "bo", state => state.vault.seal("bo", ann, sheet)) == rule
+  for forged in [Participant { ..ann, role: :teacher }, Participant { ..ann, exam_id: "other" }] {
+    expect broken_rule(before, "ann", state => state.vault.seal("ann", forged, sheet)) == rule
+  }
+}
+
+test "a sheet goes with its invitation, and otherwise stays as it is" {
+  rule = "a sheet stays as it is unless its invitation is withdrawn"
+  ann = person_named("ann", each(Role.all))
+  var before = open_exam()
+  invite(edit before, "ann", ann.role)
+  before.vault.seal("ann", ann, rankings_in("ab"))
+
+  expect broken_rule(before, "ann", state => state.vault.discard("ann", ann)) == rule
+  expect broken_rule(before, "ann", state => {
+    state.vault.discard("ann", ann)
+    state.vault.seal("ann", ann, rankings_in("ba"))
+  }) == rule
+
+  expect broken_rule(before, "office", state => state.participants.remove("ann"))
+    == "a withdrawn person's sheet is discarded"
 }
