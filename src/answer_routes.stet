@@ -6,17 +6,13 @@ import server/verbs { Verbs }
 import ./access
 import ./exam { Exam }
 import ./paper { Question }
-import ./participant { Participant, Role }
+import ./participant { Role }
 import ./ranking { Sheet, ranks_all }
-import ./state { State, database }
+import ./state { database }
 
 pub fn add_routes(edit router: http.Router<Text>) {
   router.read("GET /paper", show_paper)
   router.write("POST /answers", hand_in)
-}
-
-fn exam_of(state: State, person: Participant) -> Exam {
-  state.exams.get(person.exam_id) else panic("an exam is never removed")
 }
 
 // This never has the caller's own rankings, since the office has seen their token.
@@ -24,6 +20,7 @@ data Paper is Json {
   title: Text,
   name: Text,
   role: Role,
+  is_open: Bool,
   handed_in: Bool,
   situations: List<Question>,
 }
@@ -31,11 +28,12 @@ data Paper is Json {
 fn show_paper(caller: SignedIn<Text>, request: Request) -> Paper {
   database.read(request, state => {
     person = access.invitation_of(state, caller)
-    exam = exam_of(state, person)
+    exam = state.exams.get(person.exam_id) else panic("an exam is never removed")
     Paper {
       title: exam.title,
       name: person.name,
       role: person.role,
+      is_open: not state.closings.has(person.exam_id),
       handed_in: state.vault.has_sheet(caller.id, person),
       situations: paper.questions(exam),
     }
@@ -51,7 +49,7 @@ fn hand_in(caller: SignedIn<Text>, request: Request, answers: Answers) -> Respon
       fail error.conflict("Your rankings are already sealed.", code: "already_handed_in")
     }
 
-    check_complete(exam_of(state, person), answers.rankings)
+    check_complete(state.open_exam(person.exam_id), answers.rankings)
     state.vault.seal(tx.user_id, person, answers.rankings)
     http.empty(204)
   })

@@ -33,15 +33,19 @@ fn create(office: Office, request: Request, exam: Exam) -> Response {
   })
 }
 
-data ExamEntry is Json { id: Text, title: Text }
+data ExamEntry is Json { id: Text, title: Text, is_open: Bool }
 
 data ExamPage { exams: List<ExamEntry>, next: Text? }
 ExamPage is Json { writes_null = true }
 
 fn list(_: Office, request: Request, query: PageQuery) -> ExamPage {
   database.read(request, state => {
-    page = state.exams.all()
-      .page(query.from, query.limit, (id, exam) => ExamEntry { id, title: exam.title })
+    page = state.exams.all().page(query.from, query.limit, (id, exam) => ExamEntry {
+      id,
+      title: exam.title,
+      is_open: not state.closings.has(id),
+    })
+
     ExamPage { exams: page.items, next: page.next }
   })
 }
@@ -51,6 +55,7 @@ data Turnout is Json { invited: Int, handed_in: Int }
 data ExamDetails is Json {
   id: Text,
   title: Text,
+  is_open: Bool,
   agreement_percent: Int,
   bands: List<Band>,
   teachers: Turnout,
@@ -64,6 +69,7 @@ fn show(_: Office, request: Request, exam_id: Str) -> ExamDetails {
     ExamDetails {
       id: exam_id,
       title: exam.title,
+      is_open: not state.closings.has(exam_id),
       agreement_percent: exam.agreement_percent,
       bands: exam.bands,
       teachers: turnout(state, exam_id, :teacher),

@@ -21,8 +21,7 @@ data ParticipantEntry is Json { id: Text, name: Text, role: Role, handed_in: Boo
 
 fn invite(office: Office, request: Request, exam_id: Str, invitation: Invitation) -> Response {
   database.write(request, office, (state, tx) => {
-    if not state.exams.has(exam_id) { fail error.not_found() }
-
+    _ = state.open_exam(exam_id)
     Invitation { name, role } = invitation
     (id, token) = (tx.new_id(), auth.new_token())
     person = Participant { exam_id, role, name, token_hash: token.hash }
@@ -64,6 +63,7 @@ fn withdraw(office: Office, request: Request, exam_id: Str, id: Str) -> Response
     person = error.found(state.participants.get(id))
     if person.exam_id != exam_id { fail error.not_found() }
 
+    _ = state.open_exam(exam_id)
     state.vault.discard(id, person)
     state.participants.remove(id)
     http.empty(204)

@@ -9,6 +9,7 @@ import server/http
 import server/saved_state
 import ./access
 import ./answer_routes
+import ./closing
 import ./exam_routes
 import ./invitation_routes
 import ./state { database }
@@ -17,6 +18,7 @@ fn add_routes(edit router: http.Router<Text>) {
   exam_routes.add_routes(edit router)
   invitation_routes.add_routes(edit router)
   answer_routes.add_routes(edit router)
+  closing.add_routes(edit router)
   router.health("/healthz", () => true)
 }
 

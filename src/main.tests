@@ -205,3 +205,52 @@ test "a sheet that races with its owner's withdrawal isn't kept" with scenarios 
     expect office().get(exam).int_at("teachers.handed_in") == 0
   })
 }
+
+// On `exam_json`, these are unanimous, then clear only that a is best, and then divided.
+const panel = ["abc abc abc", "abc abc cab", "abc acb abc", "abc acb cab"]
+
+// Invites someone for each sheet, and has them hand it in.
+fn sit(exam: Str, role: Str, sheets: [Str]) {
+  for at, sheet in sheets {
+    expect invite(exam, "{role} {at}", role).hand_in(sheet).status() == 204
+  }
+}
+
+fn close(exam: Str) -> Reply { office().post("{exam}/close", "") }
+
+test "closing needs three teachers' sheets, whoever else is invited or has handed in"
+    with scenarios {
+  with_server(() => {
+    exam = create_exam()
+    sit(create_exam(), "teacher", panel)
+    sit(exam, "teacher", panel[..2])
+    sit(exam, "applicant", panel)
+    third = invite(exam, "third", "teacher")
+    expect close(exam).text_at("error") == "too_few_teachers"
+    expect office().get(exam).json_at("is_open") == "true"
+
+    expect third.hand_in("abc abc abc").status() == 204
+    closed = close(exam)
+    expect closed.int_at("teachers") == 3 and closed.int_at("applicants") == 4
+    expect office().get(exam).json_at("is_open") == "false"
+    expect close("/exams/missing").status() == 404
+  })
+}
+
+test "a closed exam refuses every change" with scenarios {
+  with_server(() => {
+    exam = create_exam()
+    sit(exam, "teacher", panel)
+    late = invite(exam, "late", each("teacher", "applicant"))
+    expect close(exam).status() == 200
+    expect late.client.get("/paper").json_at("is_open") == "false"
+    for reply in [
+      late.hand_in("abc abc abc"),
+      office().delete(late.path),
+      send_invitation(exam, "later", "applicant"),
+      close(exam),
+    ] {
+      expect reply.status() == 409 and reply.text_at("error") == "closed"
+    }
+  })
+}

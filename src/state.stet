@@ -3,19 +3,35 @@ import error
 import server/saved_state { Tx }
 import server/store
 import ./exam { Exam }
+import ./key { Key }
 import ./participant { Participant, ParticipantIndexes }
+import ./scoring { Marks }
 import ./vault { Vault }
+
+pub const min_teachers = 3
+
+// An exam is open until it has one of these.
+pub data Closing { closed_at: Moment, key: Key }
 
 pub type State {
   pub exams: store.Table<Text, Exam> = store.Table(),
   pub participants: store.Table<Text, Participant, store.InMemory, ParticipantIndexes> =
     store.Table(),
   pub vault: Vault = Vault(),
+  pub closings: store.Table<Text, Closing> = store.Table(),     // by exam
+  pub marks: store.Table<(Text, Text), Marks> = store.Table(),  // by exam and applicant
 }
 
 pub State is store.Tables
 
 pub const database = saved_state.Database<State>.new()
+
+// Returns the exam for a change that needs it to be open.
+pub fn State.open_exam(self, exam_id: Str) -> Exam {
+  if @closings.has(exam_id) { fail error.conflict("The exam is closed.", code: "closed") }
+
+  error.found(@exams.get(exam_id))
+}
 
 pub fn State.invited_count(self, exam_id: Str, role: participant.Role) -> Int {
   @participants.count_by(it => it.role, (exam_id, role.name))
@@ -31,7 +47,7 @@ pub State is saved_state.Stored {
 
   fn rules(before: State, after: State, edit tx: Tx) {
     // A new table won't compile until it's listed here.
-    State { exams, participants, vault } = after
+    State { exams, participants, vault, closings, marks } = after
 
     // Rankings refer to situations and responses by position, so an edit would change their
     // meaning.
@@ -62,6 +78,33 @@ pub State is saved_state.Stored {
     })
 
     tx.guard_rule("a withdrawn person's sheet is discarded", no_sheet_is_left)
+
+    nobody_comes_or_goes = participants.all_old_rows(
+      before.participants,
+      it => not closings.has(it.exam_id),
+    )
+      and participants.all_new_values(
+        before.participants,
+        it => it.exam_id,
+        id => not closings.has(id),
+      )
+
+    closed_is_final = nobody_comes_or_goes
+      and vault.all_changes(before.vault, change => not closings.has(change.exam_id))
+      and closings.all_old_rows(before.closings, _ => false)
+      and marks.all_changes(before.marks, ((exam_id, _), _, _) => not before.closings.has(exam_id))
+
+    tx.guard_rule("nothing about a closed exam changes", closed_is_final)
+
+    scored_at_closing = marks.all_changes(
+      before.marks,
+      ((exam_id, _), _, _) => closings.has(exam_id),
+    )
+      and closings.all_changes(before.closings, (exam_id, _, _) => {
+        marks.count_under(exam_id) == vault.count(exam_id, :applicant)
+      })
+
+    tx.guard_rule("a key and all of its scores are saved together", scored_at_closing)
 
     within_limits = participants.all_new_values(
       before.participants,

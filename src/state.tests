@@ -20,7 +20,7 @@ fn sample_exam(title: Str) -> Exam {
   }
 }
 
-fn open_exam() -> State {
+fn with_exam() -> State {
   var state = State {}
   state.exams.insert("exam", sample_exam("Spring"))
   state
@@ -28,11 +28,11 @@ fn open_exam() -> State {
 
 test "an exam is never edited" {
   rule = "an exam is never edited"
-  expect broken_rule(open_exam(), "office", state => state.exams.put("new", sample_exam("Fall")))
+  expect broken_rule(with_exam(), "office", state => state.exams.put("new", sample_exam("Fall")))
     is none
-  expect broken_rule(open_exam(), "office", state => state.exams.put("exam", sample_exam("Fall")))
+  expect broken_rule(with_exam(), "office", state => state.exams.put("exam", sample_exam("Fall")))
     == rule
-  expect broken_rule(open_exam(), "office", state => state.exams.remove("exam")) == rule
+  expect broken_rule(with_exam(), "office", state => state.exams.remove("exam")) == rule
 }
 
 fn person_named(id: Str, role: Role) -> Participant {
@@ -44,7 +44,7 @@ fn invite(edit state: State, id: Str, role: Role) {
 }
 
 test "an invitation is never edited" {
-  var before = open_exam()
+  var before = with_exam()
   invite(edit before, "ann", :applicant)
   expect broken_rule(before, "office", state => state.participants.remove("ann")) is none
   expect broken_rule(before, "office", state => invite(edit state, "ann", :teacher))
@@ -53,7 +53,7 @@ test "an invitation is never edited" {
 
 test "an exam has room for 200 teachers and 5,000 applicants" {
   (role, limit) = each((Role.teacher, 200), (Role.applicant, 5_000))
-  var before = open_exam()
+  var before = with_exam()
   for number in 1..limit { invite(edit before, "{number}", role) }
 
   expect broken_rule(before, "office", state => invite(edit state, "ann", role)) is none
@@ -66,7 +66,7 @@ test "an exam has room for 200 teachers and 5,000 applicants" {
 
 test "people hand in only their own sheet, in their own role" {
   rule = "people hand in only their own sheet, in their own role"
-  var before = open_exam()
+  var before = with_exam()
   invite(edit before, "ann", :applicant)
   (ann, sheet) = (person_named("ann", :applicant), rankings_in("ab"))
 
@@ -81,7 +81,7 @@ test "people hand in only their own sheet, in their own role" {
 test "a sheet goes with its invitation, and otherwise stays as it is" {
   rule = "a sheet stays as it is unless its invitation is withdrawn"
   ann = person_named("ann", each(Role.all))
-  var before = open_exam()
+  var before = with_exam()
   invite(edit before, "ann", ann.role)
   before.vault.seal("ann", ann, rankings_in("ab"))
 
@@ -93,4 +93,45 @@ test "a sheet goes with its invitation, and otherwise stays as it is" {
 
   expect broken_rule(before, "office", state => state.participants.remove("ann"))
     == "a withdrawn person's sheet is discarded"
+}
+
+// Ann has handed in, and Bo hasn't.
+fn with_applicants() -> State {
+  var state = with_exam()
+  for id in ["ann", "bo"] { invite(edit state, id, :applicant) }
+  state.vault.seal("ann", person_named("ann", :applicant), rankings_in("ab"))
+  state
+}
+
+fn save_key(edit state: State) {
+  state.closings.put("exam", Closing { closed_at: Moment.epoch(), key: [] })
+}
+
+fn save_marks(edit state: State, score: Int) {
+  state.marks.put(("exam", "ann"), Marks { points: [], score })
+}
+
+test "a key and all of its scores are saved together" {
+  (rule, before) = ("a key and all of its scores are saved together", with_applicants())
+  expect broken_rule(before, "office", state => {
+    save_key(edit state)
+    save_marks(edit state, 50)
+  }) is none
+
+  expect broken_rule(before, "office", state => save_key(edit state)) == rule
+  expect broken_rule(before, "office", state => save_marks(edit state, 50)) == rule
+}
+
+test "nothing about a closed exam changes" {
+  rule = "nothing about a closed exam changes"
+  var closed = with_applicants()
+  save_key(edit closed)
+  save_marks(edit closed, 50)
+  bo = person_named("bo", :applicant)
+
+  expect broken_rule(closed, "office", state => invite(edit state, "cy", :teacher)) == rule
+  expect broken_rule(closed, "office", state => state.participants.remove("bo")) == rule
+  expect broken_rule(closed, "bo", state => state.vault.seal("bo", bo, rankings_in("ab"))) == rule
+  expect broken_rule(closed, "office", state => state.closings.remove("exam")) == rule
+  expect broken_rule(closed, "office", state => save_marks(edit state, 51)) == rule
 }

@@ -1,8 +1,11 @@
 // The sealed sheets. The tables are private and no function here returns a ranking, so no other
-// module can show one.
+// module can show one. package.stet lets only the closing ask for a key or for marks.
 import server/store
+import ./exam { Exam }
+import ./key { Key, build_key }
 import ./participant { Participant, Role }
 import ./ranking { Sheet }
+import ./scoring { Marks, mark }
 
 type Sheets = store.Table<(Text, Text), Sheet>  // by exam and participant
 
@@ -12,6 +15,8 @@ pub Vault is store.Tables
 pub fn Vault.new() -> Vault { Vault {} }
 
 pub fn Vault.seal(edit self, id: Str, person: Participant, take sheet: Sheet) {
+  claim if person.role is :applicant { identical(@teachers, old @teachers) }
+
   match person.role {
     :teacher => @teachers.insert((person.exam_id, id), sheet)
     :applicant => @applicants.insert((person.exam_id, id), sheet)
@@ -37,6 +42,24 @@ pub fn Vault.count(self, exam_id: Str, role: Role) -> Int {
     :teacher => @teachers.count_under(exam_id)
     :applicant => @applicants.count_under(exam_id)
   }
+}
+
+pub fn Vault.key(self, exam_id: Str, exam: Exam) -> Key {
+  build_key(exam, @teachers.all().under(exam_id).values())
+}
+
+pub proof fn applicants_never_change_the_key(one: Vault, other: Vault, exam_id: Str, exam: Exam) {
+  require identical(one.teachers, other.teachers)
+
+  claim one.key(exam_id, exam) == other.key(exam_id, exam)
+}
+
+// Returns the id and marks of each applicant who handed in.
+pub fn Vault.mark_applicants(self, exam_id: Str, key: Key) -> List<(Text, Marks)> {
+  var marked = List<(Text, Marks)>()
+  for row in @applicants.all().under(exam_id) { marked.push((row.key().1, mark(key, row.value()))) }
+
+  marked
 }
 
 // What the store's rules are told about a sheet that was added, edited or removed.
