@@ -12,6 +12,7 @@ import ./answer_routes
 import ./closing
 import ./exam_routes
 import ./invitation_routes
+import ./result_routes
 import ./state { database }
 
 fn add_routes(edit router: http.Router<Text>) {
@@ -19,6 +20,7 @@ fn add_routes(edit router: http.Router<Text>) {
   invitation_routes.add_routes(edit router)
   answer_routes.add_routes(edit router)
   closing.add_routes(edit router)
+  result_routes.add_routes(edit router)
   router.health("/healthz", () => true)
 }
 

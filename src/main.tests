@@ -254,3 +254,55 @@ test "a closed exam refuses every change" with scenarios {
     }
   })
 }
+
+// Returns the path of an exam that these teachers and applicants took.
+fn closed_exam(teachers: [Str], applicants: [Str], body: Str = exam_json) -> Text {
+  exam = create_exam(body)
+  sit(exam, "teacher", teachers)
+  sit(exam, "applicant", applicants)
+  expect close(exam).status() == 200
+  exam
+}
+
+test "there's no key until closing, and then it has what the teachers agreed on" with scenarios {
+  with_server(() => {
+    exam = create_exam()
+    sit(exam, "teacher", panel)
+    for page in ["key", "report"] {
+      expect office().get("{exam}/{page}").text_at("error") == "not_closed"
+    }
+
+    expect close(exam).status() == 200
+    key = office().get("{exam}/key")
+    expect [0, 1, 2].map(at => key.text_at("situations.{at}.verdict"))
+      == ["kept", "kept", "divided"]
+    expect key.json_at("situations.1.agreed")
+      == `[{"better":"a","worse":"b"},{"better":"a","worse":"c"}]`
+    expect key.json_at("situations.1.undecided") == `[["b","c"]]`
+  })
+}
+
+test "a crowd of applicants who all disagree with the teachers leaves the key as it was"
+    with scenarios {
+  with_server(() => {
+    (alone, crowded) =
+      (closed_exam(panel, []), closed_exam(panel, List.filled(12, "cba cba cab"[..])))
+    expect office().get("{alone}/key").body == office().get("{crowded}/key").body
+  })
+}
+
+test "circular and divided situations are listed for rewriting" with scenarios {
+  with_server(() => {
+    body = exam_json.replace(`"title"`, `"agreement_percent":60,"title"`)
+    circular =
+      office().get("{closed_exam(["abc abc abc", "bca abc abc", "cab abc abc"], [], body)}/report")
+    expect circular.int_at("needs_rewriting.size") == 1
+    expect circular.text_at("needs_rewriting.0.verdict") == "circular"
+    expect circular.text_at("needs_rewriting.0.prompt") == "The fire alarm rings."
+
+    divided = office().get("{closed_exam(panel, [])}/report")
+    expect divided.int_at("needs_rewriting.size") == 1
+      and divided.int_at("needs_rewriting.0.number") == 3
+    expect divided.json_at("needs_rewriting.0.undecided") == `[["a","c"],["b","c"]]`
+  })
+}
