@@ -268,7 +268,7 @@ test "there's no key until closing, and then it has what the teachers agreed on"
   with_server(() => {
     exam = create_exam()
     sit(exam, "teacher", panel)
-    for page in ["key", "report"] {
+    for page in ["key", "report", "scores"] {
       expect office().get("{exam}/{page}").text_at("error") == "not_closed"
     }
 
@@ -304,5 +304,63 @@ test "circular and divided situations are listed for rewriting" with scenarios {
     expect divided.int_at("needs_rewriting.size") == 1
       and divided.int_at("needs_rewriting.0.number") == 3
     expect divided.json_at("needs_rewriting.0.undecided") == `[["a","c"],["b","c"]]`
+  })
+}
+
+test "each applicant who handed in gets a score, a band and results by topic" with scenarios {
+  with_server(() => {
+    exam = create_exam()
+    sit(exam, "teacher", panel)
+    sit(exam, "applicant", ["abc acb cba", "bac cab abc", "abc cba abc", "cba cba abc"])
+    _ = invite(exam, "absent", "applicant")
+    expect close(exam).status() == 200
+
+    scores = office().get("{exam}/scores")
+    expect scores.int_at("applicants.size") == 4
+    for at, (score, band) in [(100, "strong"), (60, "borderline"), (60, "borderline"), (0, "low")] {
+      expect scores.text_at("applicants.{at}.name") == "applicant {at}"
+      expect scores.int_at("applicants.{at}.score") == score
+      expect scores.text_at("applicants.{at}.band") == band
+    }
+
+    expect scores.int_at("applicants.1.earned") == 3 and scores.int_at("applicants.1.possible") == 5
+    expect scores.json_at("applicants.1.topics.0")
+      == `{"topic":"Safety","earned":2,"possible":3,"score":66}`
+    expect scores.json_at("applicants.1.topics.1")
+      == `{"topic":"Conduct","earned":1,"possible":2,"score":50}`
+
+    next = office().get("{exam}/scores?limit=3").text_at("next")
+    expect office().get("{exam}/scores?from={next}").text_at("applicants.0.name") == "applicant 3"
+
+    report = office().get("{exam}/report")
+    expect report.int_at("teachers") == 4 and report.int_at("applicants") == 4
+    expect [0, 1, 2, 3].map(at => report.int_at("bands.{at}.applicants")) == [1, 0, 2, 1]
+    expect report.json_at("topics.0") == `{"topic":"Safety","possible":3,"average_score":66}`
+    expect report.json_at("topics.1") == `{"topic":"Conduct","possible":2,"average_score":37}`
+  })
+}
+
+test "a topic adds up its situations however it's spelled, and the office's bands are used"
+    with scenarios {
+  with_server(() => {
+    body = exam_with_bands(pass_or_fail).replace("Conduct", " SAFETY")
+    exam = closed_exam(List.filled(3, "abc abc abc"[..]), ["abc abc cba", "bac bac bca"], body)
+    scores = office().get("{exam}/scores")
+    expect scores.json_at("applicants.0.topics")
+      == `[{"topic":"Safety","earned":6,"possible":9,"score":66}]`
+    expect [0, 1].map(at => scores.text_at("applicants.{at}.band")) == ["pass", "fail"]
+  })
+}
+
+test "if every situation is dropped, nobody gets a score or a band" with scenarios {
+  with_server(() => {
+    exam = closed_exam(["abc abc abc", "abc abc abc", "cba cba cba"], ["abc abc abc"])
+    (scores, report) = (office().get("{exam}/scores"), office().get("{exam}/report"))
+    for field in ["score", "band", "topics.0.score"] {
+      expect scores.json_at("applicants.0.{field}") == "null"
+    }
+
+    expect report.int_at("needs_rewriting.size") == 3 and report.int_at("bands.3.applicants") == 0
+    expect report.json_at("topics.0.average_score") == "null"
   })
 }
