@@ -1,7 +1,9 @@
 // These tests run the real server on a simulated network, disk and clock.
 import json
 import tasks
-import server/scenarios { Reply, TestClient, anonymous, as_user }
+import server/access_test { Customer }
+import server/request_search
+import server/scenarios { Reply, TestClient, anonymous, as_user, power_loss, start }
 
 const office_token = "the-hiring-office-test-token"
 
@@ -363,4 +365,122 @@ test "if every situation is dropped, nobody gets a score or a band" with scenari
     expect report.int_at("needs_rewriting.size") == 3 and report.int_at("bands.3.applicants") == 0
     expect report.json_at("topics.0.average_score") == "null"
   })
+}
+
+test "a sheet that races with the closing is either counted or refused" with scenarios {
+  with_server(() => {
+    exam = create_exam()
+
+    // A fourth vote for a over b would make that clear in the first situation.
+    sit(exam, "teacher", ["abc abc abc", "abc abc abc", "bac abc abc"])
+    late = [invite(exam, "ann", "teacher"), invite(exam, "bo", "applicant")]
+    statuses = simulate(only: [], () => tasks.map_index(4, at => {
+      if at < 2 { late[at].hand_in("abc abc abc").status() } else { close(exam).status() }
+    }))
+
+    expect statuses[0] is 204 | 409 and statuses[1] is 204 | 409
+    expect statuses[2..].sorted() == [200, 409]
+    agreed = office().get("{exam}/key").int_at("situations.0.agreed.size")
+    expect agreed == if statuses[0] == 204 { 3 } else { 2 }
+    scored = office().get("{exam}/scores").int_at("applicants.size")
+    expect scored == if statuses[1] == 204 { 1 } else { 0 }
+  })
+}
+
+test "whatever fails, an acknowledged sheet is scored and a closing is whole or absent"
+    with scenarios {
+  set_time_limit(120s)
+  with_server(() => {
+    exam = create_exam()
+    sit(exam, "teacher", panel)
+    sit(exam, "applicant", ["bac cab abc"])
+    ann = invite(exam, "ann", "applicant")
+    (handed_in, closed) = simulate(() => (ann.hand_in("abc abc abc"), close(exam)))
+
+    if office().get(exam).json_at("is_open") == "true" {
+      expect closed.end is not :status(200)
+      expect office().get("{exam}/key").status() == 409
+      expect close(exam).status() == 200
+    }
+
+    scores = office().get("{exam}/scores")
+    expect scores.int_at("applicants.size") == office().get(exam).int_at("applicants.handed_in")
+    expect scores.int_at("applicants.0.score") == 60
+    if handed_in.end is :status(204) { expect scores.int_at("applicants.1.score") == 100 }
+
+    power_loss()
+    start([])
+    expect office().get("{exam}/scores").body == scores.body
+  })
+}
+
+// Returns all that the office can read about an exam, even with a teacher's token, without the ids
+// and times that differ from one exam to another.
+fn all_that_shows(exam: Str, teacher: Person) -> List<Text> {
+  replies =
+    ["", "/participants", "/key", "/report", "/scores"].map(page => office().get("{exam}{page}"))
+  (replies + [teacher.client.get("/paper")]).map(reply => {
+    fields = reply.body.split(',')
+      .filter(field => not field.contains(`"id":`) and not field.contains("closed_at"))
+    fields.join(",")
+  })
+}
+
+test "no reply tells how a teacher ranked, before closing or after" with scenarios {
+  with_server(() => {
+    // The other four are enough for every comparison, so the fifth can't change the key.
+    shown = ["abc abc abc", "cba bca acb"].map(sheet => {
+      exam = create_exam()
+      sit(exam, "teacher", List.filled(4, "abc abc abc"[..]))
+      sit(exam, "applicant", ["bac abc cab"])
+      ann = invite(exam, "ann", "teacher")
+      expect ann.hand_in(sheet).status() == 204
+      while_open = all_that_shows(exam, ann)
+      expect close(exam).status() == 200
+      while_open + all_that_shows(exam, ann)
+    })
+
+    expect shown[0] == shown[1]
+  })
+}
+
+test "a participant can't invite anyone" with scenarios {
+  with_server(() => {
+    exam = create_exam()
+    ann = invite(exam, "ann", each("teacher", "applicant"))
+    expect ann.client.post("{exam}/participants", `{"name":"friend","role":"teacher"}`).status()
+      == 403
+  })
+}
+
+// The next two tests find every route by themselves. Here a customer is the people who take one
+// exam.
+fn set_up_customer(name: Str) -> Customer {
+  body = exam_with_bands(pass_or_fail)
+    .replace("Spring", name)
+    .replace(`"title"`, `"agreement_percent":66,"title"`)
+  _ = closed_exam(panel[..3], panel[..1], body)
+  exam = create_exam(body)
+  sit(exam, "teacher", panel[..3])
+  (teacher, applicant) =
+    (invite(exam, "{name} teacher", "teacher"), invite(exam, "{name} applicant", "applicant"))
+  expect teacher.hand_in("abc acb cab").status() == 204
+  expect applicant.hand_in("bac abc cba").status() == 204
+  undecided = invite(exam, "{name} undecided", "applicant")
+  spare = invite(exam, "{name} spare", "teacher")
+  Customer {
+    people: [teacher.client, applicant.client, undecided.client],
+    staff: [office()],
+    staff_only: ["/exams/*"],
+    leavers: [(spare.client, office().new_request("DELETE", spare.path, ""))],
+  }
+}
+
+test "participants reach only their own exam, and none of the office's routes" with scenarios {
+  set_time_limit(5m)
+  access_test.run(with_server, set_up_customer)
+}
+
+test "no sequence of requests breaks a rule" (seed: request_search.Seed) with scenarios {
+  request_search.run(with_server, seed, set_up_customer)
 }
