@@ -20,6 +20,32 @@ pub fn puts_above(ranking: Ranking, better: Letter, worse: Letter) -> Bool {
   ranking.find(better) is some(first) and ranking.find(worse) is some(second) and first < second
 }
 
+// Works out `puts_above` for every pair in one pass. Closing makes millions of comparisons in a
+// change that other writers wait for, and this lets each be a lookup.
+pub fn order_table(ranking: Ranking) -> [[Bool; 8]; 8] {
+  claim every better: Letter {
+    every worse: Letter {
+      result[Int(better)][Int(worse)] == puts_above(ranking, better, worse)
+    }
+  }
+
+  var is_above = [[false; 8]; 8], is_lower = [false; 8]
+  for at, letter in reverse ranking {
+    invariant every worse: Letter { is_lower[Int(worse)] == ranking[at..].has(worse) }
+    invariant every better: Letter {
+      every worse: Letter {
+        is_above[Int(better)][Int(worse)]
+          == (ranking[at..].has(better) and puts_above(ranking, better, worse))
+      }
+    }
+
+    is_above[Int(letter)] = is_lower
+    is_lower[Int(letter)] = true
+  }
+
+  is_above
+}
+
 // Since a ranking repeats no letter, this means that it has each of the situation's just once.
 pub fn ranks_all(ranking: Ranking, response_count: Size) -> Bool {
   ranking.size == response_count and ranking.all(letter => Int(letter) < response_count)

@@ -2,7 +2,7 @@
 import ./bands { Score }
 import ./exam { AgreementPercent, Exam, ResponseCount }
 import ./key { Comparison, Finding, Key, build_key, is_clear, judge, rankings_of }
-import ./ranking { Ranking, Sheet, puts_above }
+import ./ranking { Ranking, Sheet, order_table, puts_above }
 
 // Rounds down, so that 100 means that no point was lost. With no points to earn, there's no score.
 pub fn score_of(earned: Size, possible: Size) -> Score? {
@@ -14,7 +14,7 @@ pub fn score_of(earned: Size, possible: Size) -> Score? {
   if possible == 0 { none } else { 100 * earned / possible }
 }
 
-pub fn follows(ranking: Ranking, comparison: Comparison) -> Bool {
+spec fn follows(ranking: Ranking, comparison: Comparison) -> Bool {
   puts_above(ranking, comparison.better, comparison.worse)
 }
 
@@ -22,10 +22,11 @@ fn points_for(finding: Finding, ranking: Ranking) -> Size {
   claim result == finding.counted().count(comparison => follows(ranking, comparison))
   claim result <= finding.counted().size
 
-  finding.counted().count(comparison => follows(ranking, comparison))
+  is_above = order_table(ranking)
+  finding.counted().count(comparison => is_above[Int(comparison.better)][Int(comparison.worse)])
 }
 
-pub fn possible_points(key: Key) -> Size { key.sum(finding => finding.counted().size) }
+fn possible_points(key: Key) -> Size { key.sum(finding => finding.counted().size) }
 
 // `points` has the points that were earned on each situation.
 pub data Marks { points: List<Size>, score: Score? }
