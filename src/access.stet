@@ -24,14 +24,14 @@ pub fn sign_in(office_tokens: config.Tokens, request: http.SignInRequest) -> aut
 }
 
 // Participants' routes take no ids. They act on this invitation, so there's no other to ask for.
-pub fn invitation_of(state: State, caller: http.SignedIn<Text>) -> Participant {
-  if caller.role != participant_role {
+pub fn invitation_of(state: State, caller_id: Str, caller_role: Int) -> Participant {
+  if caller_role != participant_role {
     fail error.forbidden(
       "This needs a teacher's or an applicant's token.",
       code: "not_a_participant",
     )
   }
 
-  state.participants.get(caller.id)
+  state.participants.get(caller_id)
     else fail error.new(401, "This invitation was withdrawn.", code: "withdrawn")
 }

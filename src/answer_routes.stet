@@ -27,7 +27,7 @@ data Paper is Json {
 
 fn show_paper(caller: SignedIn<Text>, request: Request) -> Paper {
   database.read(request, state => {
-    person = access.invitation_of(state, caller)
+    person = access.invitation_of(state, caller.id, caller.role)
     exam = state.exams.get(person.exam_id) else panic("an exam is never removed")
     Paper {
       title: exam.title,
@@ -44,7 +44,7 @@ data Answers is Json { rankings: Sheet }
 
 fn hand_in(caller: SignedIn<Text>, request: Request, answers: Answers) -> Response {
   database.write(request, caller, (state, tx) => {
-    person = access.invitation_of(state, caller)
+    person = access.invitation_of(state, tx.user_id, tx.role)
     if state.vault.has_sheet(tx.user_id, person) {
       fail error.conflict("Your rankings are already sealed.", code: "already_handed_in")
     }

@@ -47,74 +47,100 @@ pub State is saved_state.Stored {
 
   fn rules(before: State, after: State, edit tx: Tx) {
     // A new table won't compile until it's listed here.
-    State { exams, participants, vault, closings, marks } = after
+    State { exams, participants, vault: _, closings: _, marks: _ } = after
 
     // Rankings refer to situations and responses by position, so an edit would change their
     // meaning.
-    tx.guard_rule("an exam is never edited", exams.all_old_rows(before.exams, _ => false))
+    kept_exams =
+      tx.keeps_rule("an exam is never edited", exams.all_old_rows(before.exams, _ => false))
+    proved require kept_exams
 
     // Otherwise an applicant could be made a teacher after handing in.
     roles_are_fixed =
       participants.all_changes(before.participants, (_, was, now) => was is none or now is none)
-    tx.guard_rule("an invitation is never edited", roles_are_fixed)
+    kept_roles = tx.keeps_rule("an invitation is never edited", roles_are_fixed)
+    proved require kept_roles
 
-    // The role decides which table a sheet is in, and so whether it goes into the key.
-    own_sheets = vault.all_changes(before.vault, change => {
-      if not change.exists { return true }
-      person = participants.get(change.id) else return false
-      change.id == tx.user_id and person.exam_id == change.exam_id and person.role == change.role
-    })
-
-    tx.guard_rule("people hand in only their own sheet, in their own role", own_sheets)
-
-    sheets_are_final = vault.all_changes(before.vault, change => {
-      not change.existed or not (change.exists or participants.has(change.id))
-    })
-
-    tx.guard_rule("a sheet stays as it is unless its invitation is withdrawn", sheets_are_final)
-
-    no_sheet_is_left = participants.all_changes(before.participants, (id, was, now) => {
-      not (now is none and was is some(person) and vault.has_sheet(id, person))
-    })
-
-    tx.guard_rule("a withdrawn person's sheet is discarded", no_sheet_is_left)
-
-    nobody_comes_or_goes = participants.all_old_rows(
-      before.participants,
-      it => not closings.has(it.exam_id),
+    kept_owners = tx.keeps_rule(
+      "people hand in only their own sheet, in their own role",
+      only_own_sheets(before, after, tx.user_id),
     )
-      and participants.all_new_values(
-        before.participants,
-        it => it.exam_id,
-        id => not closings.has(id),
-      )
+    proved require kept_owners
 
-    closed_is_final = nobody_comes_or_goes
-      and vault.all_changes(before.vault, change => not closings.has(change.exam_id))
-      and closings.all_old_rows(before.closings, _ => false)
-      and marks.all_changes(before.marks, ((exam_id, _), _, _) => not before.closings.has(exam_id))
-
-    tx.guard_rule("nothing about a closed exam changes", closed_is_final)
-
-    scored_at_closing = marks.all_changes(
-      before.marks,
-      ((exam_id, _), _, _) => closings.has(exam_id),
+    kept_sheets = tx.keeps_rule(
+      "a sheet stays as it is unless its invitation is withdrawn",
+      sheets_are_final(before, after),
     )
-      and closings.all_changes(before.closings, (exam_id, _, _) => {
-        marks.count_under(exam_id) == vault.count(exam_id, :applicant)
-      })
+    proved require kept_sheets
 
-    tx.guard_rule("a key and all of its scores are saved together", scored_at_closing)
+    kept_withdrawals =
+      tx.keeps_rule("a withdrawn person's sheet is discarded", no_sheet_is_left(before, after))
+    proved require kept_withdrawals
 
-    within_limits = participants.all_new_values(
-      before.participants,
-      it => (it.exam_id, it.role),
-      ((exam_id, role)) => { after.invited_count(exam_id, role) <= role.max_per_exam },
+    kept_closed =
+      tx.keeps_rule("nothing about a closed exam changes", closed_is_final(before, after))
+    proved require kept_closed
+
+    tx.guard_rule(
+      "a key and all of its scores are saved together",
+      scored_at_closing(before, after),
     )
+
+    // A request may break this one, so it has a message for the 409.
     tx.guard_rule(
       "an exam has room",
-      within_limits,
+      within_limits(before, after),
       message: "The exam has no room for more people in that role.",
     )
   }
+}
+
+// The role decides which table a sheet is in, and so whether it goes into the key.
+fn only_own_sheets(before: State, after: State, user_id: Str) -> Bool {
+  after.vault.all_changes(before.vault, change => {
+    if not change.exists { return true }
+    person = after.participants.get(change.id) else return false
+    change.id == user_id and person.exam_id == change.exam_id and person.role == change.role
+  })
+}
+
+fn sheets_are_final(before: State, after: State) -> Bool {
+  after.vault.all_changes(before.vault, change => {
+    if change.exists { not change.existed } else { not after.participants.has(change.id) }
+  })
+}
+
+fn no_sheet_is_left(before: State, after: State) -> Bool {
+  after.participants.all_changes(before.participants, (id, was, now) => {
+    not (now is none and was is some(person) and after.vault.has_sheet(id, person))
+  })
+}
+
+fn closed_is_final(before: State, after: State) -> Bool {
+  State { participants, vault, closings, marks, .. } = after
+  nobody_leaves = participants.all_old_rows(before.participants, it => not closings.has(it.exam_id))
+  nobody_joins =
+    participants.all_new_values(before.participants, it => it.exam_id, id => not closings.has(id))
+
+  nobody_leaves
+    and nobody_joins
+    and vault.all_changes(before.vault, change => not closings.has(change.exam_id))
+    and closings.all_old_rows(before.closings, _ => false)
+    and marks.all_changes(before.marks, ((exam_id, _), _, _) => not before.closings.has(exam_id))
+}
+
+fn scored_at_closing(before: State, after: State) -> Bool {
+  State { vault, closings, marks, .. } = after
+  marks.all_changes(before.marks, ((exam_id, _), _, _) => closings.has(exam_id))
+    and closings.all_changes(before.closings, (exam_id, _, _) => {
+      marks.count_under(exam_id) == vault.count(exam_id, :applicant)
+    })
+}
+
+fn within_limits(before: State, after: State) -> Bool {
+  after.participants.all_new_values(
+    before.participants,
+    it => (it.exam_id, it.role),
+    ((exam_id, role)) => after.invited_count(exam_id, role) <= role.max_per_exam,
+  )
 }
