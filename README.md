@@ -1,3 +1,78 @@
 # Classroom Judgment Test
 
 An HTTP service that builds a hiring test's answer key from experienced teachers' sealed rankings, and scores substitute applicants against it in the same closing.
+
+The hiring office writes an exam and invites teachers and applicants. Each of them ranks the responses to every situation, once. When the office closes the exam:
+
+1. A comparison of two responses is **clear** if at least `agreement_percent` of the teachers who handed in made it the same way.
+2. A situation is dropped as **circular** if its clear comparisons go in a circle, or as **divided** if fewer than half of its pairs are clear. Those are the questions that need rewriting.
+3. An applicant earns a point for each remaining clear comparison that they made the same way. The **score** is their percentage of those points, rounded down, and their **band** is the highest whose `min_score` it reaches. With no points to earn, both are null.
+
+## Running it
+
+    stet build
+    OFFICE_TOKENS=pat:[REDACTED] tmp/main
+
+`OFFICE_TOKENS` has a `name:token` pair for each member of the office, with commas between them. `HOST` (127.0.0.1), `PORT` (8080) and `DATA` (the folder `data`) are optional, and `HOSTS` lists the names that a deployed server answers to. The files in `DATA` aren't encrypted, so whoever can read them can read the rankings.
+
+In another shell, this takes one exam from start to finish:
+
+```sh
+office() { path=$1; shift; curl -s "127.0.0.1:8080$path" -H 'Authorization: Bearer [REDACTED]' "$@"; echo; }
+field() { sed -E "s/.*\"$1\":\"([^\"]*)\".*/\1/"; }
+
+exam=$(office /exams --json '{"title": "Spring hiring", "situations": [{"topic": "Safety",
+  "prompt": "The fire alarm rings during a quiz.",
+  "responses": ["Lead the class out", "Phone the office", "Finish the quiz"]}]}' | field id)
+
+sit() {
+  token=$(office "/exams/$exam/participants" --json "{\"name\": \"$1\", \"role\": \"$2\"}" | field token)
+  curl -s 127.0.0.1:8080/answers -H "Authorization: Bearer $token" --json "{\"rankings\": [$3]}"
+}
+
+sit Ann teacher '["a", "b", "c"]'
+sit Bo teacher '["a", "b", "c"]'
+sit Cy teacher '["a", "c", "b"]'
+sit Dee applicant '["a", "c", "b"]'  # 100, since the teachers aren't clear on b and c
+sit Eli applicant '["b", "a", "c"]'  # 50
+
+office "/exams/$exam/close" -X POST
+office "/exams/$exam/scores"
+office "/exams/$exam/report"
+```
+
+## Routes
+
+Every route but `GET /healthz` takes a bearer token. An error is `{"error": code, "message": …}`, with a `field` if one is at fault. Lists take `?limit=` (up to 200) and `?from=`, which is the previous page's `next`.
+
+| The office's | |
+|-|-|
+| `POST /exams` | Creates an exam from `title`, `situations` and, optionally, `agreement_percent` and `bands` |
+| `GET /exams`, `GET /exams/:exam` | Lists exams, or shows one with how many people have handed in |
+| `POST /exams/:exam/participants` | Invites a `name` in the `role` of `teacher` or `applicant`. The reply has their `token`, which is shown only this once |
+| `GET /exams/:exam/participants` | Lists who is invited, and whether they've handed in |
+| `DELETE /exams/:exam/participants/:id` | Withdraws an invitation, and discards its rankings unread |
+| `POST /exams/:exam/close` | Makes the key and the scores, for good. At least 3 teachers must have handed in |
+| `GET /exams/:exam/report` | How many applicants are in each band, each topic's average, and `needs_rewriting` |
+| `GET /exams/:exam/scores` | Each applicant's score, band and results by topic |
+| `GET /exams/:exam/key` | Each situation's `verdict`, `agreed` comparisons and `undecided` pairs |
+
+| A teacher's or an applicant's | |
+|-|-|
+| `GET /paper` | The situations, with their responses lettered from `a` |
+| `POST /answers` | Seals `rankings`: for each situation in order, all of its letters, best first |
+
+An exam has 1 to 100 situations, each with a `topic`, a `prompt` of up to 4,000 bytes and 2 to 8 `responses` of up to 1,000. Titles, topics and names have up to 200 bytes. It takes 200 teachers and 5,000 applicants. `agreement_percent` is 60 to 100, and 75 by default. `bands` go from highest to lowest and end at 0, as in `[{"name": "pass", "min_score": 70}, {"name": "fail", "min_score": 0}]`. The default is strong from 85, good from 70, borderline from 55, and low.
+
+## What's proved, and what isn't
+
+**Proved:**
+- Two rankings that differ only on comparisons that aren't clear earn the same points. An applicant who never goes against a clear comparison scores 100, if the exam has a score at all. A comparison is never clear without a majority of the teachers.
+- The key that a closing saves doesn't depend on any applicant's rankings, and no route can file an applicant's rankings as a teacher's.
+- A situation with a circle of any length is worth no points. A situation is dropped only if it's circular or divided.
+- Equal whole-number scores get the same band, and a higher score never gets a lower band.
+- No route edits an exam or a sheet of rankings, or changes a closed exam's people, rankings, key or scores.
+
+**Checked on every change:** a key is saved together with as many scores as there are applicants who handed in, and an exam stays within its limits on people.
+
+**Only tested:** that each score is saved and listed under the right applicant; the results by topic, the counts in each band and the list for rewriting; who may call each route; that no reply shows a ranking; and that a race, a crash or a full disk never loses acknowledged rankings or leaves half a closing. test/largest_exam.stet runs the largest exam through the built server.
