@@ -75,4 +75,4 @@ An exam has 1 to 100 situations, each with a `topic`, a `prompt` of up to 4,000 
 
 **Checked on every change:** a key is saved together with as many scores as there are applicants who handed in, and an exam stays within its limits on people.
 
-**Only tested:** that each score is saved and listed under the right applicant; the results by topic, the counts in each band and the list for rewriting; who may call each route; that no reply shows a ranking; and that a race, a crash or a full disk never loses acknowledged rankings or leaves half a closing. test/largest_exam.stet runs the largest exam through the built server.
+**Only tested:** that a comparison becomes clear at exactly `agreement_percent` of that exam's teachers; that each score is saved and listed under the right applicant; the results by topic, the counts in each band and the list for rewriting; who may call each route; that no reply shows a ranking; and that a race, a crash or a full disk never loses acknowledged rankings or leaves half a closing. test/largest_exam.stet runs the largest exam through the built server.

@@ -72,6 +72,7 @@ fn is_circular(comparisons: [Comparison]) -> Bool {
     left = losers
   }
 
+  // Each response that's left loses to another that's left.
   prove left.is_empty() or is_circle(comparisons, left)
   not left.is_empty()
 }

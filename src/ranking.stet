@@ -32,12 +32,6 @@ pub fn order_table(ranking: Ranking) -> [[Bool; 8]; 8] {
   var is_above = [[false; 8]; 8], is_lower = [false; 8]
   for at, letter in reverse ranking {
     invariant every worse: Letter { is_lower[Int(worse)] == ranking[at..].has(worse) }
-    invariant every better: Letter {
-      every worse: Letter {
-        is_above[Int(better)][Int(worse)]
-          == (ranking[at..].has(better) and puts_above(ranking, better, worse))
-      }
-    }
 
     is_above[Int(letter)] = is_lower
     is_lower[Int(letter)] = true

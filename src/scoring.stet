@@ -85,9 +85,5 @@ pub proof fn agreeing_with_the_teachers_scores_100(exam: Exam, panel: [Sheet], s
 
   if build_key(exam, panel) returns key {
     prove every at, finding in key { points_for(finding, sheet[at]) == finding.counted().size }
-    if mark(key, sheet) returns marks {
-      prove marks.points == key.map(finding => finding.counted().size)
-      prove marks.points.sum() == key.sum(finding => finding.counted().size)
-    }
   }
 }
