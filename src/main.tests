@@ -482,5 +482,6 @@ test "participants reach only their own exam, and none of the office's routes" w
 }
 
 test "no sequence of requests breaks a rule" (seed: request_search.Seed) with scenarios {
+  set_time_limit(5m)
   request_search.run(with_server, seed, set_up_customer)
 }
