@@ -1,9 +1,12 @@
 // These tests run the real server on a simulated network, disk and clock.
 import json
+import random
 import tasks
 import server/access_test { Customer }
 import server/request_search
 import server/scenarios { Reply, TestClient, anonymous, as_user, power_loss, start }
+import ./drawn { draw_exam, draw_words }
+import ./plain_closing { Outcome, Sitter, Sitting }
 
 const office_token = "the-hiring-office-test-token"
 
@@ -364,6 +367,88 @@ test "if every situation is dropped, nobody gets a score or a band" with scenari
 
     expect report.int_at("needs_rewriting.size") == 3 and report.int_at("bands.3.applicants") == 0
     expect report.json_at("topics.0.average_score") == "null"
+  })
+}
+
+// Follows every page of an exam's scores, and returns each applicant's JSON.
+fn all_scores(exam: Str) -> List<Text> {
+  var rows = List<Text>(), from = ""
+  loop {
+    page = office().get("{exam}/scores?limit=3&from={from}")
+    for at in 0..page.int_at("applicants.size") { rows.push(page.json_at("applicants.{at}")) }
+    if page.json_at("next") == "null" { return rows }
+    from = page.text_at("next")
+  }
+}
+
+fn expect_outcome(exam: Str, sitting: Sitting) -> Outcome {
+  outcome = sitting.outcome()
+  expect office().get("{exam}/key").json_at("situations") == json.encode(outcome.key)
+  expect all_scores(exam) == outcome.results.map(it => json.encode(it))
+
+  report = office().get("{exam}/report")
+  expect report.int_at("teachers") == sitting.teachers.size
+  expect report.int_at("applicants") == sitting.applicants.size
+  expect report.json_at("bands") == json.encode(outcome.bands)
+  expect report.json_at("topics") == json.encode(outcome.topics)
+  expect report.json_at("needs_rewriting")
+    == json.encode(outcome.key.filter(it => it.verdict != "kept"))
+  outcome
+}
+
+// Holds two drawn exams at once, at which some people are absent and some are withdrawn after
+// handing in. Returns the outcomes of those that had enough teachers to close.
+fn compare_with_model(seed: u64) -> List<Outcome> {
+  var rng = random.new(seed)
+  var sittings = [Sitting { exam: draw_exam(edit rng) }, Sitting { exam: draw_exam(edit rng) }]
+  exams = sittings.map(sitting => create_exam(json.encode(sitting.exam)))
+  for number in 0..16 + rng.below(24) {
+    (at, is_teacher, name) = (rng.below(2), rng.below(2) == 0, "{rng.below(100)} {number}")
+    person = invite(exams[at], name, if is_teacher { "teacher" } else { "applicant" })
+    if rng.below(8) == 0 { continue }
+
+    edit sitting = sittings[at]
+    edit sitters = if is_teacher { sitting.teachers } else { sitting.applicants }
+    words = draw_words(edit rng, sitting.exam, sitters.size)
+    expect person.hand_in(words.join(" ")).status() == 204
+    if rng.below(8) == 0 {
+      expect office().delete(person.path).status() == 204
+    } else {
+      sitters.push(Sitter { id: person.path.cut_last('/').1 else "", name, words })
+    }
+  }
+
+  for at, exam in exams {
+    expect close(exam).status() == if sittings[at].teachers.size < 3 { 409 } else { 200 }
+  }
+
+  power_loss()
+  start([])
+  var outcomes = List<Outcome>()
+  for at, sitting in sittings {
+    if sitting.teachers.size >= 3 { outcomes.push(expect_outcome(exams[at], sitting)) }
+  }
+
+  outcomes
+}
+
+test "a whole closing matches a plain model" (seed: u64) with scenarios {
+  set_time_limit(120s)
+  with_server(() => { _ = compare_with_model(seed) })
+}
+
+test "the model's exams reach every verdict, no score at all, and a second page" with scenarios {
+  set_time_limit(120s)
+  with_server(() => {
+    var outcomes = List<Outcome>()
+    for seed in 0..12 { outcomes.append(compare_with_model(u64(seed))) }
+
+    for verdict in ["kept", "divided", "circular"] {
+      expect outcomes.any(outcome => outcome.key.any(it => it.verdict == verdict))
+    }
+
+    expect outcomes.any(outcome => outcome.results.any(it => it.score is none))
+    expect outcomes.any(outcome => outcome.results.size > 3)
   })
 }
 
