@@ -4,8 +4,21 @@ import ./ranking { Letter, Ranking, Sheet, puts_above }
 
 pub data Comparison { better: Letter, worse: Letter }
 
+// How many of these rankings make the comparison.
+pub spec fn votes_for(rankings: [Ranking], comparison: Comparison) -> Int {
+  rankings.count(ranking => puts_above(ranking, comparison.better, comparison.worse))
+}
+
+// What "clearly agree" means in every claim: the share of the teachers who make the comparison, as
+// a percentage that's rounded down, reaches the exam's. A panel of nobody agrees on nothing.
+pub spec fn is_agreed(rankings: [Ranking], percent: Int, comparison: Comparison) -> Bool {
+  rankings.size > 0 and 100 * votes_for(rankings, comparison) / rankings.size >= percent
+}
+
 // Whether enough of the teachers' rankings of one situation make this comparison.
-pub fn is_clear(rankings: [Ranking], percent: AgreementPercent, comparison: Comparison) -> Bool {
+fn is_clear(rankings: [Ranking], percent: AgreementPercent, comparison: Comparison) -> Bool {
+  claim result == is_agreed(rankings, percent, comparison)
+
   votes = rankings.count(ranking => puts_above(ranking, comparison.better, comparison.worse))
   votes > 0 and votes * 100 >= percent * rankings.size
 }
@@ -17,20 +30,31 @@ pub proof fn clear_means_a_majority(
   percent: AgreementPercent,
   comparison: Comparison,
 ) {
-  require is_clear(rankings, percent, comparison)
+  require is_agreed(rankings, percent, comparison)
 
-  claim 2 * rankings.count(ranking => puts_above(ranking, comparison.better, comparison.worse))
-    > rankings.size
-  claim not is_clear(rankings, percent, Comparison {
+  claim 2 * votes_for(rankings, comparison) > rankings.size
+  claim not is_agreed(rankings, percent, Comparison {
     better: comparison.worse,
     worse: comparison.better,
   })
 }
 
+// However strict the exam, a preference that every teacher shares is clear.
+pub proof fn unanimity_is_clear(
+  rankings: [Ranking],
+  percent: AgreementPercent,
+  comparison: Comparison,
+) {
+  require rankings.size > 0
+  require every ranking in rankings { puts_above(ranking, comparison.better, comparison.worse) }
+
+  claim is_agreed(rankings, percent, comparison)
+}
+
 // Each pair is judged by itself. A preference isn't inferred from two others.
 fn clear_comparisons(rankings: [Ranking], percent: AgreementPercent) -> List<Comparison> {
   claim every comparison: Comparison {
-    result.has(comparison) == is_clear(rankings, percent, comparison)
+    result.has(comparison) == is_agreed(rankings, percent, comparison)
   }
 
   claim every comparison: Comparison { result.count(other => other == comparison) <= 1 }
@@ -95,8 +119,11 @@ pub fn judge(
   percent: AgreementPercent,
 ) -> Finding {
   claim every comparison: Comparison {
-    result.clear.has(comparison) == is_clear(rankings, percent, comparison)
+    result.clear.has(comparison) == is_agreed(rankings, percent, comparison)
   }
+
+  // No comparison is worth two points, or counts twice toward keeping the situation.
+  claim every comparison: Comparison { result.clear.count(other => other == comparison) <= 1 }
 
   claim (result.verdict is :circular) == any group: [Letter] { is_circle(result.clear, group) }
   claim if result.verdict is not :circular {
@@ -126,7 +153,7 @@ pub proof fn a_circle_counts_for_nobody(
 ) {
   require circle.size > 0
   require every at in 0..circle.size {
-    is_clear(rankings, percent, Comparison {
+    is_agreed(rankings, percent, Comparison {
       better: circle[if at == 0 { circle.size - 1 } else { at - 1 }],
       worse: circle[at],
     })

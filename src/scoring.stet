@@ -1,7 +1,7 @@
 // Scoring an applicant's sheet against the key. Each comparison that counts is worth one point.
 import ./bands { Score }
 import ./exam { AgreementPercent, Exam, ResponseCount }
-import ./key { Comparison, Finding, Key, build_key, is_clear, judge, rankings_of }
+import ./key { Comparison, Finding, Key, build_key, is_agreed, judge, rankings_of }
 import ./ranking { Ranking, Sheet, order_table, puts_above }
 
 // Rounds down, so that 100 means that no point was lost. With no points to earn, there's no score.
@@ -58,7 +58,7 @@ pub proof fn unclear_comparisons_cost_nothing(
   yours: Ranking,
 ) {
   require every comparison: Comparison {
-    if is_clear(teachers, percent, comparison) {
+    if is_agreed(teachers, percent, comparison) {
       follows(mine, comparison) == follows(yours, comparison)
     }
   }
@@ -73,7 +73,7 @@ pub proof fn agreeing_with_the_teachers_scores_100(exam: Exam, panel: [Sheet], s
   require every other in panel { other.size == sheet.size }
   require every at, ranking in sheet {
     every comparison: Comparison {
-      if is_clear(rankings_of(panel, at), exam.agreement_percent, comparison) {
+      if is_agreed(rankings_of(panel, at), exam.agreement_percent, comparison) {
         follows(ranking, comparison)
       }
     }
