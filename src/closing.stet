@@ -4,6 +4,7 @@ import json { Json }
 import server/http { Request, Response }
 import server/verbs { Verbs }
 import ./access { Office }
+import ./key { build_key }
 import ./state { Closing, State, database, min_teachers }
 
 pub fn add_routes(edit router: http.Router<Text>) {
@@ -29,7 +30,8 @@ fn close_exam(edit state: State, exam_id: Str, now: Moment) {
   claim if succeeds {
     state.exams.row(exam_id) is some(exam)
       and state.closings.row(exam_id) is some(closing)
-      and closing.key == state.vault.key(exam_id, exam)
+      and closing.key == build_key(exam, state.vault.panel(exam_id))
+      and state.vault.panel(exam_id).size >= 3
   }
 
   exam = state.open_exam(exam_id)

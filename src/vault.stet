@@ -14,7 +14,16 @@ pub Vault is store.Tables
 
 pub fn Vault.new() -> Vault { Vault {} }
 
+// What this person handed in to this exam, in this role. Only claims can call a spec function.
+pub spec fn Vault.sheet_of(self, exam_id: Str, id: Str, role: Role) -> Sheet? {
+  match role {
+    :teacher => @teachers.row((exam_id, id))
+    :applicant => @applicants.row((exam_id, id))
+  }
+}
+
 pub fn Vault.seal(edit self, id: Str, person: Participant, take sheet: Sheet) {
+  claim @sheet_of(person.exam_id, id, person.role) == some(old sheet)
   claim if person.role is :applicant { identical(@teachers, old @teachers) }
 
   match person.role {
@@ -44,8 +53,37 @@ pub fn Vault.count(self, exam_id: Str, role: Role) -> Int {
   }
 }
 
+// The sheet of each of this exam's teachers who handed in, once, and no other.
+pub spec fn Vault.panel(self, exam_id: Str) -> [Sheet] {
+  @teachers.entries().filter(row => row.0.0 == exam_id).map(row => row.1)
+}
+
+fn Vault.teachers_sheets(self, exam_id: Str) -> List<Sheet> {
+  claim result == @panel(exam_id)
+  claim result.size == @count(exam_id, :teacher)
+
+  rows = @teachers.all().under(exam_id).to_list()
+
+  // Both lists are in key order, so it's enough that they have the same keys.
+  spec wanted = @teachers.entries().filter(row => row.0.0 == exam_id)
+  prove rows == wanted by {
+    spec keys = rows.map(row => row.0)
+    spec wanted_keys = wanted.map(row => row.0)
+    prove every row in rows { row.0.0 == exam_id and @teachers.row(row.0) == some(row.1) }
+    prove every row in wanted { row.0.0 == exam_id and @teachers.row(row.0) == some(row.1) }
+    prove every key in wanted_keys { keys.has(key) }
+    prove every key in keys { wanted_keys.has(key) }
+    same_members_sorted(keys, wanted_keys, (one, other) => one < other)
+  }
+
+  rows.map(row => row.1)
+}
+
 pub fn Vault.key(self, exam_id: Str, exam: Exam) -> Key {
-  build_key(exam, @teachers.all().under(exam_id).values())
+  claim result == build_key(exam, @panel(exam_id))
+  claim @panel(exam_id).size == @count(exam_id, :teacher)
+
+  build_key(exam, @teachers_sheets(exam_id))
 }
 
 pub proof fn applicants_never_change_the_key(one: Vault, other: Vault, exam_id: Str, exam: Exam) {
