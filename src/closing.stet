@@ -5,6 +5,7 @@ import server/http { Request, Response }
 import server/verbs { Verbs }
 import ./access { Office }
 import ./key { build_key }
+import ./scoring { is_marked }
 import ./state { Closing, State, database, min_teachers }
 
 pub fn add_routes(edit router: http.Router<Text>) {
@@ -32,6 +33,16 @@ fn close_exam(edit state: State, exam_id: Str, now: Moment) {
       and state.closings.row(exam_id) is some(closing)
       and closing.key == build_key(exam, state.vault.panel(exam_id))
       and state.vault.panel(exam_id).size >= 3
+  }
+
+  claim if succeeds {
+    state.closings.row(exam_id) is some(closing) and every id: Text {
+      match state.vault.sheet_of(exam_id, id, :applicant) {
+        some(sheet) =>
+          state.marks.row((exam_id, id)) is some(marks) and is_marked(marks, closing.key, sheet)
+        none => state.marks.row((exam_id, id)) == (old state).marks.row((exam_id, id))
+      }
+    }
   }
 
   exam = state.open_exam(exam_id)

@@ -31,16 +31,25 @@ fn possible_points(key: Key) -> Size { key.sum(finding => finding.counted().size
 // `points` has the points that were earned on each situation.
 pub data Marks { points: List<Size>, score: Score? }
 
+// Whether these are the marks that this sheet earns: a point for each counted comparison that it
+// follows, and their percentage of all the points, rounded down.
+pub spec fn is_marked(marks: Marks, key: Key, sheet: Sheet) -> Bool {
+  possible = key.sum(finding => finding.counted().size)
+  sheet.size == key.size
+    and marks.points.size == key.size
+    and every at, finding in key {
+      marks.points[at] == finding.counted().count(comparison => follows(sheet[at], comparison))
+    }
+    and match marks.score {
+      some(score) => score * possible <= 100 * marks.points.sum() < (score + 1) * possible
+      none => possible == 0
+    }
+}
+
 pub fn mark(key: Key, sheet: Sheet) -> Marks {
   require sheet.size == key.size
 
-  claim result.points.size == key.size
-  claim every at, finding in key { result.points[at] == points_for(finding, sheet[at]) }
-  spec possible = key.sum(finding => finding.counted().size)
-  claim (result.score is none) == (possible == 0)
-  claim if result.score is some(score) {
-    score * possible <= 100 * result.points.sum() < (score + 1) * possible
-  }
+  claim is_marked(result, key, sheet)
 
   var points = List<Size>()
   for at, finding in key { points.push(points_for(finding, sheet[at])) }

@@ -5,7 +5,7 @@ import ./exam { Exam }
 import ./key { Key, build_key }
 import ./participant { Participant, Role }
 import ./ranking { Sheet }
-import ./scoring { Marks, mark }
+import ./scoring { Marks, is_marked, mark }
 
 type Sheets = store.Table<(Text, Text), Sheet>  // by exam and participant
 
@@ -94,8 +94,30 @@ pub proof fn applicants_never_change_the_key(one: Vault, other: Vault, exam_id: 
 
 // Returns the id and marks of each applicant who handed in.
 pub fn Vault.mark_applicants(self, exam_id: Str, key: Key) -> List<(Text, Marks)> {
+  claim every (id, marks) in result {
+    @sheet_of(exam_id, id, :applicant) is some(sheet) and is_marked(marks, key, sheet)
+  }
+
+  claim every id: Text {
+    if @sheet_of(exam_id, id, :applicant) is not none {
+      any (other, _) in result { other == id }
+    }
+  }
+
   var marked = List<(Text, Marks)>()
-  for row in @applicants.all().under(exam_id) { marked.push((row.key().1, mark(key, row.value()))) }
+  for row in @applicants.all().under(exam_id) {
+    invariant every (id, marks) in marked {
+      @sheet_of(exam_id, id, :applicant) is some(sheet) and is_marked(marks, key, sheet)
+    }
+
+    invariant every id: Text {
+      if @sheet_of(exam_id, id, :applicant) is not none {
+        _rest.rows_left().has((exam_id, id)) or any (other, _) in marked { other == id }
+      }
+    }
+
+    marked.push((row.key().1, mark(key, row.value())))
+  }
 
   marked
 }
