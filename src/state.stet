@@ -67,6 +67,13 @@ pub State is saved_state.Stored {
     )
     proved require kept_owners
 
+    // A short sheet would cost an applicant points, or stop the exam from ever closing.
+    kept_complete = tx.keeps_rule(
+      "a sheet ranks every response of every situation",
+      after.vault.new_sheets_fit(before.vault, exams),
+    )
+    proved require kept_complete
+
     kept_sheets = tx.keeps_rule(
       "a sheet stays as it is unless its invitation is withdrawn",
       sheets_are_final(before, after),

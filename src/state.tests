@@ -78,6 +78,18 @@ test "people hand in only their own sheet, in their own role" {
   }
 }
 
+test "a sheet ranks every response of every situation" {
+  ann = person_named("ann", each(Role.all))
+  var before = with_exam()
+  invite(edit before, "ann", ann.role)
+
+  expect broken_rule(before, "ann", state => state.vault.seal("ann", ann, rankings_in("ba")))
+    is none
+  sheet = rankings_in(each("", "a", "ac", "abc", "ab ab"))
+  expect broken_rule(before, "ann", state => state.vault.seal("ann", ann, sheet))
+    == "a sheet ranks every response of every situation"
+}
+
 test "a sheet goes with its invitation, and otherwise stays as it is" {
   rule = "a sheet stays as it is unless its invitation is withdrawn"
   ann = person_named("ann", each(Role.all))

@@ -4,7 +4,7 @@ import server/store
 import ./exam { Exam }
 import ./key { Key, build_key }
 import ./participant { Participant, Role }
-import ./ranking { Sheet }
+import ./ranking { Sheet, ranks_all }
 import ./scoring { Marks, is_marked, mark }
 
 type Sheets = store.Table<(Text, Text), Sheet>  // by exam and participant
@@ -120,6 +120,24 @@ pub fn Vault.mark_applicants(self, exam_id: Str, key: Key) -> List<(Text, Marks)
   }
 
   marked
+}
+
+// Whether each sheet that was added or edited ranks all of its exam's responses.
+pub fn Vault.new_sheets_fit(self, before: Vault, exams: store.Table<Text, Exam>) -> Bool {
+  new_sheets_fit_in(@teachers, before.teachers, exams)
+    and new_sheets_fit_in(@applicants, before.applicants, exams)
+}
+
+fn new_sheets_fit_in(after: Sheets, before: Sheets, exams: store.Table<Text, Exam>) -> Bool {
+  after.all_changes(before, ((exam_id, _), _, now) => {
+    sheet = now else return true
+    exams.read(exam_id, exam => is_complete(sheet, exam)) == true
+  })
+}
+
+fn is_complete(sheet: Sheet, exam: Exam) -> Bool {
+  sheet.size == exam.situations.size
+    and every at, ranking in sheet { ranks_all(ranking, exam.situations[at].responses.size) }
 }
 
 // What the store's rules are told about a sheet that was added, edited or removed.
