@@ -8,3 +8,5 @@ limits src/main.stet
   may edit ($DATA or data) including $MORE_DATA
   // A key or marks that were shown while an exam was open would give its rankings away.
   only src/closing may use src/vault.Vault.key, src/vault.Vault.mark_applicants
+  // It would leave a change out of the proofs in State.rules.
+  nobody may use saved_state.Tx.skip_proof

@@ -4,9 +4,8 @@ import json { Json }
 import server/http { Request, Response }
 import server/verbs { Verbs }
 import ./access { Office }
-import ./key { build_key }
-import ./scoring { is_marked }
 import ./state { Closing, State, database, min_teachers }
+import ./validity { has_right_key, has_right_marks, is_valid }
 
 pub fn add_routes(edit router: http.Router<Text>) {
   router.with(http.Options { cpu: 5s }, group => group.write("POST /exams/:exam_id/close", close))
@@ -28,22 +27,19 @@ fn close(office: Office, request: Request, exam_id: Str) -> Response {
 }
 
 fn close_exam(edit state: State, exam_id: Str, now: Moment) {
-  claim if succeeds {
-    state.exams.row(exam_id) is some(exam)
-      and state.closings.row(exam_id) is some(closing)
-      and closing.key == build_key(exam, state.vault.panel(exam_id))
-      and state.vault.panel(exam_id).size >= 3
+  claim if succeeds { has_right_key(state, exam_id) }
+  claim if succeeds and is_valid(old state) { has_right_marks(state, exam_id) }
+
+  // Other exams' marks are left alone.
+  claim every row_key: (Text, Text) {
+    row_key.0 == exam_id or identical(state.marks.row(row_key), (old state).marks.row(row_key))
   }
 
-  claim if succeeds {
-    state.closings.row(exam_id) is some(closing) and every id: Text {
-      match state.vault.sheet_of(exam_id, id, :applicant) {
-        some(sheet) =>
-          state.marks.row((exam_id, id)) is some(marks) and is_marked(marks, closing.key, sheet)
-        none => state.marks.row((exam_id, id)) == (old state).marks.row((exam_id, id))
-      }
-    }
-  }
+  // Closing is refused for no other reason.
+  claim succeeds
+    == (old state.exams.row(exam_id) is not none
+      and old state.closings.row(exam_id) is none
+      and old state.vault.count(exam_id, :teacher) >= 3)
 
   exam = state.open_exam(exam_id)
   if state.vault.count(exam_id, :teacher) < min_teachers {

@@ -6,6 +6,7 @@ import ./exam { Exam }
 import ./key { Key }
 import ./participant { Participant, ParticipantIndexes }
 import ./scoring { Marks }
+import ./validity { closes_rightly, is_valid }
 import ./vault { Vault }
 
 pub const min_teachers = 3
@@ -99,6 +100,11 @@ pub State is saved_state.Stored {
       within_limits(before, after),
       message: "The exam has no room for more people in that role.",
     )
+
+    if not tx.skips_proof {
+      proved require if is_valid(before) { is_valid(after) }
+      proved require if is_valid(before) { closes_rightly(before, after) }
+    }
   }
 }
 
