@@ -6,9 +6,9 @@ import server/verbs { Verbs }
 import ./access
 import ./exam { Exam }
 import ./paper { Question }
-import ./participant { Role }
-import ./ranking { Sheet, ranks_all }
-import ./state { database }
+import ./participant { Participant, Role }
+import ./ranking { Sheet, is_complete, ranks_all }
+import ./state { State, database }
 
 pub fn add_routes(edit router: http.Router<Text>) {
   router.read("GET /paper", show_paper)
@@ -45,20 +45,32 @@ data Answers is Json { rankings: Sheet }
 fn hand_in(caller: SignedIn<Text>, request: Request, answers: Answers) -> Response {
   database.write(request, caller, (state, tx) => {
     person = access.invitation_of(state, tx.user_id, tx.role)
-    if state.vault.has_sheet(tx.user_id, person) {
-      fail error.conflict("Your rankings are already sealed.", code: "already_handed_in")
-    }
-
-    check_complete(state.open_exam(person.exam_id), answers.rankings)
-    state.vault.seal(tx.user_id, person, answers.rankings)
+    accept_sheet(edit state, tx.user_id, person, answers.rankings)
     http.empty(204)
   })
 }
 
-fn check_complete(exam: Exam, sheet: Sheet) {
+fn accept_sheet(edit state: State, id: Str, person: Participant, sheet: Sheet) {
+  // A first, complete sheet for an open exam is always taken, and is saved as it was sent.
   claim succeeds
-    == (sheet.size == exam.situations.size
-      and every at, ranking in sheet { ranks_all(ranking, exam.situations[at].responses.size) })
+    == (old state.vault.sheet_of(person.exam_id, id, person.role) is none
+      and old state.closings.row(person.exam_id) is none
+      and old state.exams.row(person.exam_id) is some(exam)
+      and is_complete(sheet, exam))
+  claim if succeeds {
+    state.vault.sheet_of(person.exam_id, id, person.role) == some(sheet)
+  }
+
+  if state.vault.has_sheet(id, person) {
+    fail error.conflict("Your rankings are already sealed.", code: "already_handed_in")
+  }
+
+  check_complete(state.open_exam(person.exam_id), sheet)
+  state.vault.seal(id, person, sheet)
+}
+
+fn check_complete(exam: Exam, sheet: Sheet) {
+  claim succeeds == is_complete(sheet, exam)
 
   if sheet.size != exam.situations.size {
     problem = error.bad_request("must have {exam.situations.size} rankings, one for each situation")

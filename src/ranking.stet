@@ -1,4 +1,5 @@
 // What teachers and applicants hand in: an order of the responses, for each situation.
+import ./exam { Exam }
 
 // A situation's responses are lettered in the order in which the office wrote them.
 pub type Letter = a | b | c | d | e | f | g | h
@@ -43,4 +44,35 @@ pub fn order_table(ranking: Ranking) -> [[Bool; 8]; 8] {
 // Since a ranking repeats no letter, this means that it has each of the situation's just once.
 pub fn ranks_all(ranking: Ranking, response_count: Size) -> Bool {
   ranking.size == response_count and ranking.all(letter => Int(letter) < response_count)
+}
+
+pub fn is_complete(sheet: Sheet, exam: Exam) -> Bool {
+  sheet.size == exam.situations.size
+    and every at, ranking in sheet { ranks_all(ranking, exam.situations[at].responses.size) }
+}
+
+// So nobody loses a point by leaving a response out: every pair is ranked one way or the other.
+pub proof fn a_complete_ranking_orders_every_pair(
+  ranking: Ranking,
+  response_count: Size,
+  one: Letter,
+  other: Letter,
+) {
+  require ranks_all(ranking, response_count)
+  require Int(one) < Int(other) < response_count
+
+  claim puts_above(ranking, one, other) != puts_above(ranking, other, one)
+
+  has_each_letter(ranking, response_count, one)
+  has_each_letter(ranking, response_count, other)
+}
+
+proof fn has_each_letter(ranking: Ranking, response_count: Size, letter: Letter) {
+  require ranks_all(ranking, response_count) and Int(letter) < response_count
+
+  claim ranking.has(letter)
+
+  if not ranking.has(letter) {
+    pigeonhole_in_range(ranking + [letter], it => Int(it), 0, response_count)
+  }
 }

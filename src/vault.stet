@@ -4,7 +4,7 @@ import server/store
 import ./exam { Exam }
 import ./key { Key, build_key }
 import ./participant { Participant, Role }
-import ./ranking { Sheet, ranks_all }
+import ./ranking { Sheet, is_complete }
 import ./scoring { Marks, is_marked, mark }
 
 type Sheets = store.Table<(Text, Text), Sheet>  // by exam and participant
@@ -133,11 +133,6 @@ fn new_sheets_fit_in(after: Sheets, before: Sheets, exams: store.Table<Text, Exa
     sheet = now else return true
     exams.read(exam_id, exam => is_complete(sheet, exam)) == true
   })
-}
-
-fn is_complete(sheet: Sheet, exam: Exam) -> Bool {
-  sheet.size == exam.situations.size
-    and every at, ranking in sheet { ranks_all(ranking, exam.situations[at].responses.size) }
 }
 
 // What the store's rules are told about a sheet that was added, edited or removed.
