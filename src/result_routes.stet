@@ -5,7 +5,7 @@ import server/http { Request }
 import server/verbs { Verbs }
 import ./access { Office }
 import ./exam { Exam }
-import ./key_report { SituationReport, situation_reports }
+import ./key_report { SituationReport, needs_rewriting, situation_reports }
 import ./paging { PageQuery }
 import ./score_report { ApplicantResult, BandCount, TopicSummary }
 import ./state { Closing, State, database }
@@ -56,7 +56,7 @@ fn show_report(_: Office, request: Request, exam_id: Str) -> Report {
       bands: score_report.band_counts(exam.bands, everyone),
       topics: topics_of(exam, closing.key)
         .map(topic => score_report.topic_summary(topic, everyone)),
-      needs_rewriting: situation_reports(exam, closing.key).filter(it => it.verdict is not :kept),
+      needs_rewriting: needs_rewriting(exam, closing.key),
     }
   })
 }
