@@ -70,7 +70,7 @@ fn list_scores(_: Office, request: Request, exam_id: Str, query: PageQuery) -> S
     topics = topics_of(exam, closing.key)
     page = state.marks.all().under(exam_id).page(query.from, query.limit, ((_, id), marks) => {
       person = state.participants.get(id) else panic("nobody is withdrawn from a closed exam")
-      score_report.applicant_result(id, person.name, marks, exam.bands, topics)
+      score_report.applicant_result(id, person.name, marks, exam.bands, closing.key, topics)
     })
 
     ScorePage { applicants: page.items, next: page.next }

@@ -1,7 +1,8 @@
 // What the office is told about the applicants. A score is null where there were no points to earn.
 import json { Json }
-import ./bands { Bands, Score, band_for }
-import ./scoring { Marks, score_of }
+import ./bands { Band, Bands, Score, band_for }
+import ./key { Key }
+import ./scoring { Marks, is_percentage, possible_points, score_of }
 import ./topics { Topic }
 
 pub data TopicResult { topic: Text, earned: Int, possible: Int, score: Score? }
@@ -19,14 +20,42 @@ pub data ApplicantResult {
 
 pub ApplicantResult is Json { writes_null = true }
 
+// The points that these marks have on a topic's situations.
+spec fn points_on(topic: Topic, marks: Marks) -> Int {
+  topic.situations.sum(at => marks.points.get(at) else 0)
+}
+
+// Whether the score is at least the band's `min_score`, and below that of the band above it.
+spec fn is_in_band(score: Score?, bands: [Band], at: Int) -> Bool {
+  score is some(percent)
+    and bands.get(at) is some(band)
+    and percent >= band.min_score
+    and (bands.get(at - 1) is none or percent < bands[at - 1].min_score)
+}
+
+pub spec fn shows_marks(shown: ApplicantResult, marks: Marks, key: Key, topics: [Topic]) -> Bool {
+  shown.score == marks.score
+    and shown.earned == marks.points.sum()
+    and shown.possible == key.sum(finding => finding.counted().size)
+    and shown.topics.size == topics.size
+    and every at, topic in topics {
+      TopicResult { topic: name, earned, possible, score } = shown.topics[at]
+      name == topic.name
+        and earned == points_on(topic, marks)
+        and possible == topic.possible
+        and is_percentage(score, earned, possible)
+    }
+}
+
 pub fn applicant_result(
   id: Str,
   name: Str,
   marks: Marks,
   bands: Bands,
+  key: Key,
   topics: [Topic],
 ) -> ApplicantResult {
-  claim result.score == marks.score
+  claim result.id == id and result.name == name and shows_marks(result, marks, key, topics)
   claim match result.score {
     some(score) => result.band == band_for(bands, score).name
     none => result.band is none
@@ -36,7 +65,7 @@ pub fn applicant_result(
     id,
     name,
     earned: marks.points.sum(),
-    possible: topics.sum(topic => topic.possible),
+    possible: possible_points(key),
     score: marks.score,
     band: band_name(bands, marks),
     topics: topics.map(topic => {
@@ -48,13 +77,14 @@ pub fn applicant_result(
 
 pub proof fn equal_scores_get_the_same_band(
   bands: Bands,
+  key: Key,
   topics: [Topic],
   ids: (Text, Text),
   names: (Text, Text),
   marks: (Marks, Marks),
 ) {
-  claim if applicant_result(ids.0, names.0, marks.0, bands, topics) returns one
-      and applicant_result(ids.1, names.1, marks.1, bands, topics) returns other
+  claim if applicant_result(ids.0, names.0, marks.0, bands, key, topics) returns one
+      and applicant_result(ids.1, names.1, marks.1, bands, key, topics) returns other
       and one.score == other.score {
     one.band == other.band
   }
@@ -64,13 +94,23 @@ fn band_name(bands: Bands, marks: Marks) -> Text? { band_for(bands, try marks.sc
 
 pub data BandCount is Json { name: Text, min_score: Score, applicants: Int }
 
+pub spec fn counts_bands(counts: [BandCount], bands: [Band], everyone: [Marks]) -> Bool {
+  counts.size == bands.size and every at, band in bands {
+    counts[at].name == band.name
+      and counts[at].min_score == band.min_score
+      and counts[at].applicants == everyone.count(marks => is_in_band(marks.score, bands, at))
+  }
+}
+
 pub fn band_counts(bands: Bands, everyone: [Marks]) -> List<BandCount> {
-  names = everyone.filter_map(marks => band_name(bands, marks))
+  claim counts_bands(result, bands, everyone)
+
+  reached = everyone.map(marks => marks.score.map(score => band_for(bands, score).min_score))
   bands.map(band => {
     BandCount {
       name: band.name,
       min_score: band.min_score,
-      applicants: names.count(name => name == band.name),
+      applicants: reached.count(min_score => min_score == band.min_score),
     }
   })
 }
@@ -78,7 +118,17 @@ pub fn band_counts(bands: Bands, everyone: [Marks]) -> List<BandCount> {
 pub data TopicSummary { topic: Text, possible: Int, average_score: Score? }
 pub TopicSummary is Json { writes_null = true }
 
+// The average is of the points, and not of the scores, which have already been rounded.
+pub spec fn summarizes(summary: TopicSummary, topic: Topic, everyone: [Marks]) -> Bool {
+  earned = everyone.sum(marks => points_on(topic, marks))
+  summary.topic == topic.name
+    and summary.possible == topic.possible
+    and is_percentage(summary.average_score, earned, topic.possible * everyone.size)
+}
+
 pub fn topic_summary(topic: Topic, everyone: [Marks]) -> TopicSummary {
+  claim summarizes(result, topic, everyone)
+
   earned = everyone.sum(marks => topic.earned(marks))
   TopicSummary {
     topic: topic.name,

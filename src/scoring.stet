@@ -5,11 +5,17 @@ import ./key { Comparison, Finding, Key, build_key, is_agreed, judge, rankings_o
 import ./ranking { Ranking, Sheet, order_table, puts_above }
 
 // Rounds down, so that 100 means that no point was lost. With no points to earn, there's no score.
+pub spec fn is_percentage(score: Score?, earned: Int, possible: Int) -> Bool {
+  match score {
+    some(percent) => percent * possible <= 100 * earned < (percent + 1) * possible
+    none => possible == 0
+  }
+}
+
 pub fn score_of(earned: Size, possible: Size) -> Score? {
   require earned <= possible
 
-  claim (result is none) == (possible == 0)
-  claim if result is some(score) { score * possible <= 100 * earned < (score + 1) * possible }
+  claim is_percentage(result, earned, possible)
 
   if possible == 0 { none } else { 100 * earned / possible }
 }
@@ -26,7 +32,7 @@ fn points_for(finding: Finding, ranking: Ranking) -> Size {
   finding.counted().count(comparison => is_above[Int(comparison.better)][Int(comparison.worse)])
 }
 
-fn possible_points(key: Key) -> Size { key.sum(finding => finding.counted().size) }
+pub fn possible_points(key: Key) -> Size { key.sum(finding => finding.counted().size) }
 
 // `points` has the points that were earned on each situation.
 pub data Marks { points: List<Size>, score: Score? }
@@ -40,10 +46,7 @@ pub spec fn is_marked(marks: Marks, key: Key, sheet: Sheet) -> Bool {
     and every at, finding in key {
       marks.points[at] == finding.counted().count(comparison => follows(sheet[at], comparison))
     }
-    and match marks.score {
-      some(score) => score * possible <= 100 * marks.points.sum() < (score + 1) * possible
-      none => possible == 0
-    }
+    and is_percentage(marks.score, marks.points.sum(), possible)
 }
 
 pub fn mark(key: Key, sheet: Sheet) -> Marks {
