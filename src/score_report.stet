@@ -34,6 +34,8 @@ spec fn is_in_band(score: Score?, bands: [Band], at: Int) -> Bool {
 }
 
 pub spec fn shows_marks(shown: ApplicantResult, marks: Marks, key: Key, topics: [Topic]) -> Bool {
+  opaque
+
   shown.score == marks.score
     and shown.earned == marks.points.sum()
     and shown.possible == key.sum(finding => finding.counted().size)
@@ -47,6 +49,12 @@ pub spec fn shows_marks(shown: ApplicantResult, marks: Marks, key: Key, topics: 
     }
 }
 
+pub spec fn shows_band(shown: ApplicantResult, bands: [Band]) -> Bool {
+  (shown.band is none) == (shown.score is none) and every at, band in bands {
+    if is_in_band(shown.score, bands, at) { shown.band == band.name }
+  }
+}
+
 pub fn applicant_result(
   id: Str,
   name: Str,
@@ -56,6 +64,7 @@ pub fn applicant_result(
   topics: [Topic],
 ) -> ApplicantResult {
   claim result.id == id and result.name == name and shows_marks(result, marks, key, topics)
+  claim shows_band(result, bands)
   claim match result.score {
     some(score) => result.band == band_for(bands, score).name
     none => result.band is none

@@ -1,6 +1,7 @@
 // The sealed sheets. The tables are private and no function here returns a ranking, so no other
 // module can show one. package.stet lets only the closing ask for a key or for marks.
 import server/store
+import ./by_exam
 import ./exam { Exam }
 import ./key { Key, build_key }
 import ./participant { Participant, Role }
@@ -58,32 +59,11 @@ pub spec fn Vault.panel(self, exam_id: Str) -> [Sheet] {
   @teachers.entries().filter(row => row.0.0 == exam_id).map(row => row.1)
 }
 
-fn Vault.teachers_sheets(self, exam_id: Str) -> List<Sheet> {
-  claim result == @panel(exam_id)
-  claim result.size == @count(exam_id, :teacher)
-
-  rows = @teachers.all().under(exam_id).to_list()
-
-  // Both lists are in key order, so it's enough that they have the same keys.
-  spec wanted = @teachers.entries().filter(row => row.0.0 == exam_id)
-  prove rows == wanted by {
-    spec keys = rows.map(row => row.0)
-    spec wanted_keys = wanted.map(row => row.0)
-    prove every row in rows { row.0.0 == exam_id and @teachers.row(row.0) == some(row.1) }
-    prove every row in wanted { row.0.0 == exam_id and @teachers.row(row.0) == some(row.1) }
-    prove every key in wanted_keys { keys.has(key) }
-    prove every key in keys { wanted_keys.has(key) }
-    same_members_sorted(keys, wanted_keys, (one, other) => one < other)
-  }
-
-  rows.map(row => row.1)
-}
-
 pub fn Vault.key(self, exam_id: Str, exam: Exam) -> Key {
   claim result == build_key(exam, @panel(exam_id))
   claim @panel(exam_id).size == @count(exam_id, :teacher)
 
-  build_key(exam, @teachers_sheets(exam_id))
+  build_key(exam, by_exam.rows_of(@teachers, exam_id).map(row => row.1))
 }
 
 pub proof fn applicants_never_change_the_key(one: Vault, other: Vault, exam_id: Str, exam: Exam) {
