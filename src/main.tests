@@ -5,6 +5,7 @@ import tasks
 import server/access_test { Customer }
 import server/request_search
 import server/scenarios { Reply, TestClient, anonymous, as_user, power_loss, start }
+import server/two_worlds { Worlds }
 import ./drawn { draw_exam, draw_words }
 import ./plain_closing { Outcome, Sitter, Sitting }
 
@@ -526,6 +527,79 @@ test "no reply tells how a teacher ranked, before closing or after" with scenari
     })
 
     expect shown[0] == shown[1]
+  })
+}
+
+// Has Ann hand in one of two sheets. two_worlds then finds every route, and has the office and the
+// other participants try them, for a reply or a refusal that tells which it was.
+fn hand_in_secretly(edit worlds: Worlds, exam: Str, role: Str, sheets: (Str, Str)) -> Person {
+  (ann, bo, cy) =
+    (invite(exam, "ann", role), invite(exam, "bo", "teacher"), invite(exam, "cy", "applicant"))
+
+  // The office has seen Ann's token, so that's an outsider's too.
+  with_anns_token = TestClient { ..ann.client, name: "office as ann" }
+  var is_first_world = false
+  sealed = worlds.secretly_either(
+    owner: ann.client,
+    outsiders: [office(), with_anns_token, bo.client, cy.client, anonymous()],
+    () => {
+      is_first_world = true
+      ann.hand_in(sheets.0)
+    },
+    () => ann.hand_in(sheets.1),
+  )
+
+  expect sealed.status() == 204
+
+  // two_worlds wants the owner to be sent something different in each world, but even Ann can't
+  // read her sheet back. So she sends a different malformed one in each, which changes nothing.
+  expect ann.hand_in(if is_first_world { "aa" } else { "az" }).status() == 400
+  ann
+}
+
+const opposite_sheets = ("abc abc abc", "cba cba cba")
+
+test "while an exam is open, no reply or refusal depends on what someone ranked" with scenarios {
+  set_time_limit(5m)
+  (role, teachers) = (each("teacher", "applicant"), each(1, 3))
+
+  // A closing that succeeds is meant to tell, since Ann's sheet changes the key or her score.
+  except: List<Str> = if teachers == 3 { ["POST /exams/:exam_id/close"] } else { [] }
+  two_worlds.run(with_server, worlds => {
+    exam = create_exam()
+    sit(exam, "teacher", panel[..teachers])
+    sit(exam, "applicant", ["bac abc cab"])
+    _ = hand_in_secretly(edit worlds, exam, role, opposite_sheets)
+    if teachers < 3 { expect close(exam).status() == 409 }
+  }, except)
+}
+
+test "after closing, a sheet shows only through the key and the points" with scenarios {
+  set_time_limit(5m)
+
+  // As a teacher, Ann can't move any of `panel`'s comparisons across 75%. As an applicant, she
+  // earns the same points in each situation, but on different comparisons.
+  (role, sheets) = each(("teacher", opposite_sheets), ("applicant", ("bac bac abc", "acb cab cba")))
+  two_worlds.run(with_server, worlds => {
+    exam = create_exam()
+    sit(exam, "teacher", panel)
+    sit(exam, "applicant", ["bac abc cab"])
+    ann = hand_in_secretly(edit worlds, exam, role, sheets)
+    expect close(exam).status() == 200
+    expect office().delete(ann.path).status() == 409
+  })
+}
+
+test "a withdrawn person's sheet leaves no trace, even in the results" with scenarios {
+  set_time_limit(5m)
+  role = each("teacher", "applicant")
+  two_worlds.run(with_server, worlds => {
+    exam = create_exam()
+    sit(exam, "teacher", panel[..3])
+    sit(exam, "applicant", ["bac abc cab"])
+    ann = hand_in_secretly(edit worlds, exam, role, opposite_sheets)
+    expect office().delete(ann.path).status() == 204
+    expect close(exam).status() == 200
   })
 }
 
