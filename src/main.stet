@@ -14,6 +14,12 @@ import ./exam_routes
 import ./invitation_routes
 import ./result_routes
 import ./state { database }
+import ./vault { Vault }
+
+// A key or marks are only ever worked out by the route that closes an exam and saves them. A
+// preview would give away the rankings of whoever handed in last.
+claim never uses Vault.key except [closing.close]
+claim never uses Vault.mark_applicants except [closing.close]
 
 fn add_routes(edit router: http.Router<Text>) {
   exam_routes.add_routes(edit router)

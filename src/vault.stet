@@ -1,5 +1,5 @@
 // The sealed sheets. The tables are private and no function here returns a ranking, so no other
-// module can show one. package.stet lets only the closing ask for a key or for marks.
+// module can show one. package.stet says which of these functions a route may call.
 import server/store
 import ./by_exam
 import ./exam { Exam }
@@ -52,6 +52,28 @@ pub fn Vault.count(self, exam_id: Str, role: Role) -> Int {
     :teacher => @teachers.count_under(exam_id)
     :applicant => @applicants.count_under(exam_id)
   }
+}
+
+// Nothing calls this. It proves that the two questions which any route may ask get the same answers
+// if anyone's sheet is swapped for any other.
+pub fn answers_ignore_rankings(
+  vault: Vault,
+  owner: (Text, Participant),
+  other_sheet: Sheet,
+  asked: (Text, Participant),
+) -> Bool fails nothing {
+  claim result
+
+  if not vault.has_sheet(owner.0, owner.1) { return true }
+  var swapped = copy vault
+
+  // allow(lost-edit): the copy is only for the comparison.
+  swapped.discard(owner.0, owner.1)
+  swapped.seal(owner.0, owner.1, other_sheet)
+
+  (id, person) = asked
+  swapped.has_sheet(id, person) == vault.has_sheet(id, person)
+    and swapped.count(person.exam_id, person.role) == vault.count(person.exam_id, person.role)
 }
 
 // The sheet of each of this exam's teachers who handed in, once, and no other.
