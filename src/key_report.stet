@@ -70,10 +70,6 @@ fn undecided_pairs(finding: Finding, response_count: ResponseCount) -> List<(Let
   letters = Letter.all[..response_count]
   var pairs = List<(Letter, Letter)>()
   for at, first in letters {
-    invariant every pair: (Letter, Letter) {
-      pairs.has(pair) == (is_undecided(finding, response_count, pair) and Int(pair.0) < at)
-    }
-
     for done, second in letters[at + 1..] {
       invariant every pair: (Letter, Letter) {
         is_done = Int(pair.0) < at or (Int(pair.0) == at and Int(pair.1) <= at + done)

@@ -63,6 +63,7 @@ pub proof fn a_complete_ranking_orders_every_pair(
 
   claim puts_above(ranking, one, other) != puts_above(ranking, other, one)
 
+  // Both letters are in the ranking, and so one of them comes first.
   has_each_letter(ranking, response_count, one)
   has_each_letter(ranking, response_count, other)
 }

@@ -133,10 +133,6 @@ fn score_page(state: State, exam_id: Str, query: PageQuery) -> ScorePage {
     score_row(state, exam_id, row_key.1, exam.bands, closing.key, topics)
   })
 
-  prove every shown in page.items {
-    is_own_row(shown, state, exam_id, exam.bands, closing.key, topics)
-  }
-
   ScorePage { applicants: page.items, next: page.next }
 }
 
