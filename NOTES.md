@@ -7,7 +7,7 @@ SPEC.md is a short brief. These are the answers that the program gives until the
 - **When are the teachers "divided" on a situation?** When fewer than half of its pairs of responses have a clear order. A situation with half or more is kept, and only its clear pairs count.
 - **How few teachers can make a key?** Three. With fewer, closing is refused and the exam stays open.
 - **Are bands fixed marks, or shares of the applicants?** Fixed marks, set when the exam is created, so one applicant's band never depends on another's answers.
-- **Does the seal end at closing?** No. The office sees the key and the scores, but never a ranking or a count of votes. The key still tells what most of the panel said, and with three teachers at 75% that is all of them.
+- **Does the seal end at closing?** No. The office sees the key and the scores, but never a ranking or a count of votes. The key still tells what most of the panel said, and with three teachers at 75% that is all of them. Likewise, an applicant's points on a topic can tell how they ranked, as when they earn all of them or none.
 - **May the office withdraw someone who has handed in?** Yes, until closing, and their rankings are discarded unread. Inviting them again is how a lost token or a wrong role is put right, and it lets them answer afresh.
 - **Who is the office?** One district's staff, who all see every exam. They hand out the tokens, so they are trusted not to answer in someone else's name.
 

@@ -66,13 +66,30 @@ An exam has 1 to 100 situations, each with a `topic`, a `prompt` of up to 4,000 
 
 ## What's proved, and what isn't
 
-**Proved:**
-- Two rankings that differ only on comparisons that aren't clear earn the same points. An applicant who never goes against a clear comparison scores 100, if the exam has a score at all. A comparison is never clear without a majority of the teachers.
-- The key that a closing saves doesn't depend on any applicant's rankings, and no route can file an applicant's rankings as a teacher's.
+**Proved about the key and the scores:**
+- A comparison is clear exactly when at least `agreement_percent` of the teachers made it. That's never so without a majority, and always so if they're unanimous.
 - A situation with a circle of any length is worth no points. A situation is dropped only if it's circular or divided.
+- Two rankings that differ only on comparisons that aren't clear earn the same points. An applicant who never goes against a clear comparison scores 100, if the exam has a score at all.
 - Equal whole-number scores get the same band, and a higher score never gets a lower band.
+
+**Proved of every route that saves,** including any that's added:
+- A closing saves the key that's made from this exam's teachers who handed in, each counted once, and there are at least three. No applicant's rankings go into it, and nor do another exam's or a withdrawn teacher's.
+- In that same change, each applicant who handed in gets the points and score that their own sheet earns under that key, and nobody else gets any.
+- A saved sheet ranks every response of every situation, and belongs to someone who is invited to that exam in that role.
 - No route edits an exam or a sheet of rankings, or changes a closed exam's people, rankings, key or scores.
 
-**Checked on every change:** a key is saved together with as many scores as there are applicants who handed in, and an exam stays within its limits on people.
+These start from an empty data folder that only this program writes, and take the store library's word for what its tables do.
 
-**Only tested:** that a comparison becomes clear at exactly `agreement_percent` of that exam's teachers; that each score is saved and listed under the right applicant; the results by topic, the counts in each band and the list for rewriting; who may call each route; that no reply shows a ranking; and that a race, a crash or a full disk never loses acknowledged rankings or leaves half a closing. test/largest_exam.stet runs the largest exam through the built server.
+**Proved of today's routes:**
+- A participant's first complete sheet for an open exam is accepted, and saved as it was read. An open exam with three teachers' sheets isn't refused a closing.
+- Each row of scores has its own applicant's name, saved score, band and points by topic.
+- A topic has just the situations that name it. The topics' averages and the counts in each band come from all of this exam's saved scores, and no others.
+- The list for rewriting has just the dropped situations, in order. Each situation there and in the key is shown with its saved verdict and comparisons, and its undecided pairs.
+
+These are about the function that each route calls, when it returns. Reading the request, signing in, writing the JSON and finishing within the server's limits are only tested.
+
+**The seal.** Other modules can't read a sheet out of src/vault.stet. A route can ask it only who has handed in and how many, and it's proved that swapping a sheet for any other changes neither answer. The compiler lets only the closing route work out a key or scores, and only the store's rules look at a change to a sheet. That no whole reply or refusal tells more is only tested: every route is tried in two worlds that differ in one teacher's or applicant's sheet, while the exam is open, after closing, and after a withdrawal. Nothing checks how long a reply takes, or the log.
+
+**Checked on every change:** an exam stays within its limits on people.
+
+**Only tested:** that paging through the scores lists each applicant once, in order; which spellings are the same topic or name, and the order of the topics; the numbers of people who were invited or handed in; who may call each route; and that a race, a crash or a full disk never loses acknowledged rankings or leaves half a closing. Whole closings of drawn exams are compared with the plain model in src/plain_closing.tests, and test/largest_exam.stet runs the largest exam through the built server.
