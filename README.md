@@ -90,6 +90,6 @@ These are about the function that each route calls, when it returns. Reading the
 
 **The seal.** Other modules can't read a sheet out of src/vault.stet. A route can ask it only who has handed in and how many, and it's proved that swapping a sheet for any other changes neither answer. The compiler lets only the closing route work out a key or scores, and only the store's rules look at a change to a sheet. That no whole reply or refusal tells more is only tested: every route is tried in two worlds that differ in one teacher's or applicant's sheet, while the exam is open, after closing, and after a withdrawal. Nothing checks how long a reply takes, or the log.
 
-**Checked on every change:** an exam stays within its limits on people.
+**Checked on every change:** a key is saved together with as many scores as there are applicants who handed in, and an exam stays within its limits on people.
 
 **Only tested:** that paging through the scores lists each applicant once, in order; which spellings are the same topic or name, and the order of the topics; the numbers of people who were invited or handed in; who may call each route; and that a race, a crash or a full disk never loses acknowledged rankings or leaves half a closing. Whole closings of drawn exams are compared with the plain model in src/plain_closing.tests, and test/largest_exam.stet runs the largest exam through the built server.
