@@ -169,6 +169,22 @@ test "a sheet is handed in once, and goes when its owner is withdrawn" with scen
   })
 }
 
+// The same person, whose client sends an idempotency key so that it can retry safely.
+fn Person.with_retry_key(self) -> Person {
+  Person { ..self, client: @client.with_header("idempotency-key", "my-answers") }
+}
+
+test "repeating a sheet's idempotency key doesn't confirm a guess at the sheet" with scenarios {
+  with_server(() => {
+    ann = invite(create_exam(), "ann", each("teacher", "applicant")).with_retry_key()
+    expect ann.hand_in("bca abc abc").status() == 204
+    for guess in ["bca abc abc", "abc abc abc"] {
+      reply = ann.hand_in(guess)
+      expect reply.status() == 409 and reply.text_at("error") == "already_done"
+    }
+  })
+}
+
 test "a sheet has to rank every response of every situation just once" with scenarios {
   with_server(() => {
     ann = invite(create_exam(), "ann", "applicant")
