@@ -552,17 +552,20 @@ fn hand_in_secretly(edit worlds: Worlds, exam: Str, role: Str, sheets: (Str, Str
   (ann, bo, cy) =
     (invite(exam, "ann", role), invite(exam, "bo", "teacher"), invite(exam, "cy", "applicant"))
 
-  // The office has seen Ann's token, so that's an outsider's too.
+  // The office has seen Ann's token, and may know her client's idempotency key. So outsiders send
+  // those too.
+  retrying = ann.with_retry_key()
   with_anns_token = TestClient { ..ann.client, name: "office as ann" }
+  with_anns_key = TestClient { ..retrying.client, name: "office with ann's key" }
   var is_first_world = false
   sealed = worlds.secretly_either(
     owner: ann.client,
-    outsiders: [office(), with_anns_token, bo.client, cy.client, anonymous()],
+    outsiders: [office(), with_anns_token, with_anns_key, bo.client, cy.client, anonymous()],
     () => {
       is_first_world = true
-      ann.hand_in(sheets.0)
+      retrying.hand_in(sheets.0)
     },
-    () => ann.hand_in(sheets.1),
+    () => retrying.hand_in(sheets.1),
   )
 
   expect sealed.status() == 204
