@@ -60,7 +60,7 @@ Every route but `GET /healthz` takes a bearer token. An error is `{"error": code
 | A teacher's or an applicant's | |
 |-|-|
 | `GET /paper` | The situations, with their responses lettered from `a` |
-| `POST /answers` | Seals `rankings`: for each situation in order, all of its letters, best first |
+| `POST /answers` | Seals `rankings`: for each situation in order, all of its letters, best first. A second sheet gets 409 `already_handed_in`, or `already_done` if it repeats the first's `idempotency-key` header, whatever its rankings |
 
 An exam has 1 to 100 situations, each with a `topic`, a `prompt` of up to 4,000 bytes and 2 to 8 `responses` of up to 1,000. Titles, topics and names have up to 200 bytes. It takes 200 teachers and 5,000 applicants. `agreement_percent` is 60 to 100, and 75 by default. `bands` go from highest to lowest and end at 0, as in `[{"name": "pass", "min_score": 70}, {"name": "fail", "min_score": 0}]`. The default is strong from 85, good from 70, borderline from 55, and low.
 

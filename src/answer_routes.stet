@@ -12,7 +12,10 @@ import ./state { State, database }
 
 pub fn add_routes(edit router: http.Router<Text>) {
   router.read("GET /paper", show_paper)
-  router.write("POST /answers", hand_in)
+
+  // Unless it's `sensitive`, a request's hash is kept with its idempotency key, and a repeat of the
+  // key then tells whether a guess at the rankings is right.
+  router.with(http.Options { sensitive: true }, group => group.write("POST /answers", hand_in))
 }
 
 // This never has the caller's own rankings, since the office has seen their token.
