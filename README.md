@@ -81,6 +81,7 @@ An exam has 1 to 100 situations, each with a `topic`, a `prompt` of up to 4,000 
 These start from an empty data folder that only this program writes, and take the store library's word for what its tables do.
 
 **Proved of today's routes:**
+- Teachers and applicants are shown the same situations and responses, in the order and with the letters by which they're scored.
 - A participant's first complete sheet for an open exam is accepted, and saved as it was read. An open exam with three teachers' sheets isn't refused a closing.
 - Each row of scores has its own applicant's name, saved score, band and points by topic.
 - A topic has just the situations that name it. The topics' averages and the counts in each band come from all of this exam's saved scores, and no others.

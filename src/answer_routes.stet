@@ -5,7 +5,7 @@ import server/http { Request, Response, SignedIn }
 import server/verbs { Verbs }
 import ./access
 import ./exam { Exam }
-import ./paper { Question }
+import ./paper { Question, shows_exam }
 import ./participant { Participant, Role }
 import ./ranking { Sheet, is_complete, ranks_all }
 import ./state { State, database }
@@ -30,17 +30,23 @@ data Paper is Json {
 
 fn show_paper(caller: SignedIn<Text>, request: Request) -> Paper {
   database.read(request, state => {
-    person = access.invitation_of(state, caller.id, caller.role)
-    exam = state.exams.get(person.exam_id) else panic("an exam is never removed")
-    Paper {
-      title: exam.title,
-      name: person.name,
-      role: person.role,
-      is_open: not state.closings.has(person.exam_id),
-      handed_in: state.vault.has_sheet(caller.id, person),
-      situations: paper.questions(exam),
-    }
+    paper_for(state, caller.id, access.invitation_of(state, caller.id, caller.role))
   })
+}
+
+fn paper_for(state: State, id: Str, person: Participant) -> Paper {
+  // Teachers and applicants have to mean the same response by the same letter.
+  claim state.exams.row(person.exam_id) is some(exam) and shows_exam(result.situations, exam)
+
+  exam = state.exams.get(person.exam_id) else panic("an exam is never removed")
+  Paper {
+    title: exam.title,
+    name: person.name,
+    role: person.role,
+    is_open: not state.closings.has(person.exam_id),
+    handed_in: state.vault.has_sheet(id, person),
+    situations: paper.questions(exam),
+  }
 }
 
 data Answers is Json { rankings: Sheet }

@@ -121,9 +121,10 @@ fn invite(exam: Str, name: Str, role: Str) -> Person {
 test "an invitation opens its own exam's paper, until it's withdrawn" with scenarios {
   with_server(() => {
     (other, exam) = (create_exam(exam_json.replace("Spring", "Fall")), create_exam())
-    ann = invite(exam, "ann", "teacher")
+    role = each("teacher", "applicant")
+    ann = invite(exam, "ann", role)
     paper = ann.client.get("/paper")
-    expect paper.text_at("title") == "Spring hiring" and paper.text_at("role") == "teacher"
+    expect paper.text_at("title") == "Spring hiring" and paper.text_at("role") == role
     expect paper.json_at("situations") == office().get(exam).json_at("situations")
     expect ann.client.get(exam).status() == 403 and office().get("/paper").status() == 403
     expect office().get("{exam}/participants").text_at("participants.0.name") == "ann"
