@@ -89,7 +89,7 @@ These start from an empty data folder that only this program writes, and take th
 
 These are about the function that each route calls, when it returns. Reading the request, signing in, writing the JSON and finishing within the server's limits are only tested.
 
-**The seal.** Other modules can't read a sheet out of src/vault.stet. A route can ask it only who has handed in and how many, and it's proved that swapping a sheet for any other changes neither answer. The compiler lets only the closing route work out a key or scores, and only the store's rules look at a change to a sheet. That no whole reply or refusal tells more is only tested: every route is tried in two worlds that differ in one teacher's or applicant's sheet, while the exam is open, after closing, and after a withdrawal. Nothing checks how long a reply takes, or the log.
+**The seal.** Other modules can't read a sheet out of src/vault.stet. A route can ask it only who has handed in and how many, and it's proved that swapping a sheet for any other changes neither answer. The compiler lets only the closing route work out a key or scores, and only the store's rules look at a change to a sheet. That no whole reply or refusal tells more is only tested: every route is tried in two worlds that differ in one teacher's or applicant's sheet, while the exam is open, after closing, and after a withdrawal. So is that the log doesn't depend on rankings. Nothing checks how long a reply takes.
 
 **Checked on every change:** a key is saved together with as many scores as there are applicants who handed in, and an exam stays within its limits on people.
 

@@ -547,6 +547,38 @@ test "no reply tells how a teacher ranked, before closing or after" with scenari
   })
 }
 
+// The log numbers requests and names rows and callers by long runs of hex digits.
+fn is_logged_id(word: Str) -> Bool {
+  (digits, _) = word.trim_prefix("sum:").cut('.')
+  digits.size >= 16 and digits.bytes.all(byte => byte.to_digit(16) is not none)
+}
+
+// Returns what's logged, without its ids, for a whole exam at which Ann and the teachers rank so.
+fn log_of_sitting(teachers_sheet: Str, anns_sheet: Str) -> List<Text> {
+  since = scenarios.checkpoint()
+  exam = create_exam()
+  sit(exam, "teacher", List.filled(3, teachers_sheet))
+  (ann, bo) = (invite(exam, "ann", "applicant"), invite(exam, "bo", "teacher"))
+  for malformed in ["{anns_sheet}z", "{anns_sheet}d", "{anns_sheet} abc"] {
+    expect ann.hand_in(malformed).status() == 400
+  }
+
+  expect ann.hand_in(anns_sheet).status() == 204 and ann.hand_in(anns_sheet).status() == 409
+  expect bo.hand_in(teachers_sheet).status() == 204 and office().delete(bo.path).status() == 204
+  expect close(exam).status() == 200
+  _ = all_that_shows(exam, ann)
+  since.log_lines().map(line => line.words().filter(word => not is_logged_id(word)).join(" "))
+}
+
+test "the log is the same whatever anyone ranked or scored" with scenarios {
+  with_server(() => {
+    _ = create_exam()  // The first write also logs that the store was created.
+    log = log_of_sitting("abc abc abc", "abc abc abc")
+    expect log.any(line => line.contains("POST /answers"))
+    expect log_of_sitting("cab bca cba", "bac cba acb") == log
+  })
+}
+
 // Has Ann hand in one of two sheets. two_worlds then finds every route, and has the office and the
 // other participants try them, for a reply or a refusal that tells which it was.
 fn hand_in_secretly(edit worlds: Worlds, exam: Str, role: Str, sheets: (Str, Str)) -> Person {
