@@ -68,9 +68,9 @@ An exam has 1 to 100 situations, each with a `topic`, a `prompt` of up to 4,000 
 
 **Proved about the key and the scores:**
 - A comparison is clear exactly when at least `agreement_percent` of the teachers made it. That's never so without a majority, and always so if they're unanimous.
-- A situation with a circle of any length is worth no points. A situation is dropped only if it's circular or divided.
+- A situation whose clear comparisons go in a circle, of any length, is worth no points. A situation is dropped only if it's circular or divided.
 - Two rankings that differ only on comparisons that aren't clear earn the same points. An applicant who never goes against a clear comparison scores 100, if the exam has a score at all.
-- Equal whole-number scores get the same band, and a higher score never gets a lower band.
+- In one exam, equal whole-number scores get the same band, and a higher score never gets a lower band.
 
 **Proved of every route that saves,** including any that's added:
 - A closing saves the key that's made from this exam's teachers who handed in, each counted once, and there are at least three. No applicant's rankings go into it, and nor do another exam's or a withdrawn teacher's.
@@ -89,7 +89,9 @@ These start from an empty data folder that only this program writes, and take th
 
 These are about the function that each route calls, when it returns. Reading the request, signing in, writing the JSON and finishing within the server's limits are only tested.
 
-**The seal.** Other modules can't read a sheet out of src/vault.stet. A route can ask it only who has handed in and how many, and it's proved that swapping a sheet for any other changes neither answer. The compiler lets only the closing route work out a key or scores, and only the store's rules look at a change to a sheet. That no whole reply or refusal tells more is only tested: every route is tried in two worlds that differ in one teacher's or applicant's sheet, while the exam is open, after closing, and after a withdrawal. So is that the log doesn't depend on rankings. Nothing checks how long a reply takes.
+**The seal.** Other modules can't read a sheet out of src/vault.stet. A route can ask it only who has handed in and how many, and it's proved that swapping a sheet for any other changes neither answer. The compiler lets only the closing route work out a key or scores, and only the store's rules look at a change to a sheet. That no whole reply, refusal or line of the log tells more is only tested. Every route is tried in two worlds that differ in one teacher's or applicant's sheet, even with that person's token and idempotency key: while the exam is open, after closing, and after a withdrawal. Nothing checks how long a reply takes.
+
+The key and the scores themselves can give rankings away, as with a small panel or an office that makes up teachers. NOTES.md has the cases.
 
 **Checked on every change:** a key is saved together with as many scores as there are applicants who handed in, and an exam stays within its limits on people.
 
