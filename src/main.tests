@@ -696,3 +696,54 @@ test "no sequence of requests breaks a rule" (seed: request_search.Seed) with sc
   set_time_limit(5m)
   request_search.run(with_server, seed, set_up_customer)
 }
+
+// A data folder that the build of commit 32a4f7a wrote. Both of its exams have responses and names
+// that read the same, and texts that are invisible. Don't write it again with a later build.
+const old_data = embed "../test/old_data/"
+const old_open_exam = "/exams/0664a2a5fb209002eaf57edec2642a01"
+const old_closed_exam = "/exams/0664a2a5fb5f1091078d4352dd310fa0"
+
+fn with_old_data(scene: fn()) {
+  paths = old_data.map(((name, _)) => "data/{name}")
+  files = List.filled_by(old_data.size, at => (paths[at][..], old_data[at].1[..]))
+  scenarios.run(main, settings: ["OFFICE_TOKENS=office:{office_token}"], files: files, scene)
+}
+
+fn names_in(exam: Str) -> List<Text> {
+  page = office().get("{exam}/participants")
+  List.filled_by(page.int_at("participants.size"), at => page.text_at("participants.{at}.name"))
+}
+
+test "an open exam that an older build saved still takes answers and closes" with scenarios {
+  with_old_data(() => {
+    exam = old_open_exam
+    expect office().get(exam).text_at("title") == "\u{200b}"
+    expect names_in(exam) == ["Ann Lee", "Ann  Lee", "Bo", "Dee"]
+
+    eli = invite(exam, "Eli", "applicant")
+    paper = eli.client.get("/paper")
+    expect [0, 1, 2].map(at => paper.text_at("situations.0.responses.{at}.text"))
+      == ["Lead the class out", "Phone the office", "Phone the office"]
+    expect eli.hand_in("acb").status() == 204
+    expect close(exam).int_at("teachers") == 3
+
+    scores = office().get("{exam}/scores")
+    for at, (name, score, band) in [("Dee", 100, "strong"), ("Eli", 66, "borderline")] {
+      expect scores.text_at("applicants.{at}.name") == name
+      expect scores.int_at("applicants.{at}.score") == score
+      expect scores.text_at("applicants.{at}.band") == band
+    }
+  })
+}
+
+// What that build sent for `old_closed_exam`, in a file for each page.
+const old_replies = embed "../test/old_replies/"
+
+test "a closed exam that an older build saved has the same key, scores and report" with scenarios {
+  with_old_data(() => {
+    expect old_replies.size == 3
+    for (name, body) in old_replies {
+      expect office().get("{old_closed_exam}/{name.trim_suffix(".json")}").bytes() == body
+    }
+  })
+}

@@ -1,0 +1,2 @@
+
+735398715 5816 25 2 2336
