@@ -7,7 +7,7 @@ import server/request_search
 import server/scenarios { Reply, TestClient, anonymous, as_user, power_loss, start }
 import server/two_worlds { Worlds }
 import ./drawn { draw_exam, draw_words }
-import ./plain_closing { Outcome, Sitter, Sitting }
+import ./plain_closing { Outcome, PlainSituation, Sitter, Sitting }
 
 const office_token = "the-hiring-office-test-token"
 
@@ -50,6 +50,41 @@ test "an exam that can't be given is refused, with the field at fault" with scen
     }
 
     expect office().post("/exams", `{"title":"Empty","situations":[]}`).status() == 400
+  })
+}
+
+// An exam with a situation for each of these lists of responses.
+fn exam_with_responses(lists: [List<Text>]) -> Text {
+  situations = lists.map(responses => PlainSituation { topic: "Safety", prompt: "Fire", responses })
+  json.object().put("title", "Spring hiring").put("situations", situations).finish()
+}
+
+// Returns the field and the message with which this exam is refused.
+fn refusal_of(body: Str) -> (Text, Text) {
+  exams = office().get("/exams").body
+  reply = office().post("/exams", body)
+  expect reply.status() == 400 and reply.text_at("error") == "bad_request"
+  expect office().get("/exams").body == exams
+  (reply.text_at("field"), reply.text_at("message"))
+}
+
+test "an exam is refused at its first situation with two responses that read the same"
+    with scenarios {
+  with_server(() => {
+    sound: List<Text> = ["Phone the office", "Phone the office.", "Wait"]
+    expect office().post("/exams", exam_with_responses([sound, sound])).status() == 201
+
+    doubled = exam_with_responses([["Lead the class out", "Phone the office", "Phone the office"]])
+    expect refusal_of(doubled)
+      == ("situations[0].responses", "situations[0].responses: b and c read the same")
+
+    disguised = exam_with_responses([
+      sound,
+      ["Phone the office", "Wait", " phone  the\u{a0}of\u{ad}fice"],
+      ["Wait", "Wait"],
+    ])
+    expect refusal_of(disguised)
+      == ("situations[1].responses", "situations[1].responses: a and c read the same")
   })
 }
 
