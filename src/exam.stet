@@ -3,6 +3,7 @@
 import json { Json }
 import ./bands { Bands, default_bands }
 import ./label { Label, has_words }
+import ./wording { reading_key }
 
 pub const max_situations = 100
 pub const max_responses = 8
@@ -31,4 +32,14 @@ pub data Exam is Json {
   agreement_percent: AgreementPercent = 75,
   bands: Bands = default_bands,
   situations: Situations,
+}
+
+// This isn't a `where`, since an exam that an older build saved may break it.
+pub fn Exam.has_distinct_responses(self) -> Bool {
+  @situations.all(situation => {
+    keys = situation.responses.map(it => reading_key(it))
+    every later in 0..keys.size {
+      every earlier in 0..later { keys[earlier] != keys[later] }
+    }
+  })
 }

@@ -7,7 +7,8 @@ import server/request_search
 import server/scenarios { Reply, TestClient, anonymous, as_user, power_loss, start }
 import server/two_worlds { Worlds }
 import ./drawn { draw_exam, draw_words }
-import ./plain_closing { Outcome, PlainSituation, Sitter, Sitting }
+import ./pasted { draw_spelling, near_misses }
+import ./plain_closing { Outcome, PlainSituation, Sitter, Sitting, letters }
 
 const office_token = "the-hiring-office-test-token"
 
@@ -85,6 +86,33 @@ test "an exam is refused at its first situation with two responses that read the
     ])
     expect refusal_of(disguised)
       == ("situations[1].responses", "situations[1].responses: a and c read the same")
+  })
+}
+
+test "however responses are pasted, an exam is refused just if a situation has one twice" (
+  seed: u64,
+) with scenarios {
+  with_server(() => {
+    var rng = random.new(seed)
+    meant = List.filled_by(1 + rng.below(3), _ => {
+      List.filled_by(2 + rng.below(3), _ => near_misses[rng.below(near_misses.size)])
+    })
+
+    pasted = meant.map(responses => responses.map(it => draw_spelling(edit rng, it)))
+    body = exam_with_responses(pasted)
+    if meant.find_where(responses => Set.of(responses).size < responses.size) is some(at) {
+      (field, message) = refusal_of(body)
+      expect field == "situations[{at}].responses"
+      named = message.words().filter_map(word => letters.find(word))
+      expect named is [one, other] and one != other and meant[at][one] == meant[at][other]
+    } else {
+      shown = office().get(create_exam(body))
+      for at, responses in pasted {
+        for place, response in responses {
+          expect shown.text_at("situations.{at}.responses.{place}.text") == response
+        }
+      }
+    }
   })
 }
 

@@ -56,6 +56,12 @@ pub State is saved_state.Stored {
       tx.keeps_rule("an exam is never edited", exams.all_old_rows(before.exams, _ => false))
     proved require kept_exams
 
+    kept_distinct = tx.keeps_rule(
+      "no two responses of a new situation read the same",
+      exams.all_changes(before.exams, (_, _, now) => now?.has_distinct_responses() else true),
+    )
+    proved require kept_distinct
+
     // Otherwise an applicant could be made a teacher after handing in.
     roles_are_fixed =
       participants.all_changes(before.participants, (_, was, now) => was is none or now is none)

@@ -35,6 +35,16 @@ test "an exam is never edited" {
   expect broken_rule(with_exam(), "office", state => state.exams.remove("exam")) == rule
 }
 
+test "no two responses of a new situation read the same" {
+  var exam = sample_exam("Fall")
+  exam.situations.push(exam.situations[0])
+  expect broken_rule(with_exam(), "office", state => state.exams.put("new", exam)) is none
+
+  exam.situations[1].responses.push("g\u{ad}o")
+  expect broken_rule(with_exam(), "office", state => state.exams.put("new", exam))
+    == "no two responses of a new situation read the same"
+}
+
 fn person_named(id: Str, role: Role) -> Participant {
   Participant { exam_id: "exam", role, name: id, token_hash: sha256.sha256(id) }
 }
