@@ -10,6 +10,8 @@ None.
 4. If you and I have the same whole-number score, we are in the same band.
 5. The service never shows or alters the rankings that I handed in.
 6. There is no key until closing. Closing makes the key and scores everyone who handed in, all at once, and nothing about the exam changes afterward.
+7. No new exam asks me to choose between two responses that read the same.
+8. Every exam that an older build saved gives the same key, scores and report as it would have, even if it would now be refused.
 
 ## Other rules
 - A preference is clear if at least 75% of the teachers who handed in share it. The office may choose 60% to 100% when it creates an exam.

@@ -64,6 +64,12 @@ Every route but `GET /healthz` takes a bearer token. An error is `{"error": code
 
 An exam has 1 to 100 situations, each with a `topic`, a `prompt` of up to 4,000 bytes and 2 to 8 `responses` of up to 1,000. Titles, topics and names have up to 200 bytes. It takes 200 teachers and 5,000 applicants. `agreement_percent` is 60 to 100, and 75 by default. `bands` go from highest to lowest and end at 0, as in `[{"name": "pass", "min_score": 70}, {"name": "fail", "min_score": 0}]`. The default is strong from 85, good from 70, borderline from 55, and low.
 
+Two texts **read the same** if they differ only in case, in white space at either end, in the kind or amount of white space between words, in whether an accented letter is one character or two, or in invisible characters. Those are the ones that Unicode calls default-ignorable, such as U+00AD, U+200B and U+FEFF. Nothing more is guessed: other wording, punctuation or accents, or look-alike letters of another alphabet, make a different text. Texts are kept and shown as they were sent.
+
+- An exam is refused if two responses of one situation read the same. The 400 has the `field` `situations[N].responses` for the first such situation, counting from 0, and its message has their letters. Different situations may share a response.
+
+Exams and invitations that are already saved stay as they are, even those that would now be refused.
+
 ## What's proved, and what isn't
 
 **Proved about the key and the scores:**

@@ -36,10 +36,21 @@ pub data Exam is Json {
 
 // This isn't a `where`, since an exam that an older build saved may break it.
 pub fn Exam.has_distinct_responses(self) -> Bool {
-  @situations.all(situation => {
-    keys = situation.responses.map(it => reading_key(it))
-    every later in 0..keys.size {
-      every earlier in 0..later { keys[earlier] != keys[later] }
-    }
-  })
+  @situations.all(situation => find_doubled(situation.responses) is none)
+}
+
+// Returns the positions of two responses that read the same, if any do.
+pub fn find_doubled(responses: Responses) -> (Size, Size)? {
+  claim (result is none) == responses.all_distinct(it => reading_key(it))
+  claim if result is some((earlier, later)) {
+    earlier < later < responses.size
+      and reading_key(responses[earlier]) == reading_key(responses[later])
+  }
+
+  keys = responses.map(it => reading_key(it))
+  for later, key in keys {
+    if keys[..later].find(key) is some(earlier) { return (earlier, later) }
+  }
+
+  none
 }

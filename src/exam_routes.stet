@@ -5,10 +5,11 @@ import server/http { Created, Request, Response }
 import server/verbs { Verbs }
 import ./access { Office }
 import ./bands { Band }
-import ./exam { Exam }
+import ./exam { Exam, find_doubled }
 import ./paging { PageQuery }
 import ./paper { Question }
 import ./participant { Role }
+import ./ranking { Letter }
 import ./state { State, database }
 
 pub fn add_routes(edit router: http.Router<Text>) {
@@ -26,11 +27,23 @@ pub fn add_routes(edit router: http.Router<Text>) {
 data CreatedExam is Json { id: Text }
 
 fn create(office: Office, request: Request, exam: Exam) -> Response {
+  check_distinct_responses(exam)
   database.write(request, office, (state, tx) => {
     id = tx.new_id()
     state.exams.insert(id, exam)
     Created(CreatedExam { id }).respond()
   })
+}
+
+fn check_distinct_responses(exam: Exam) {
+  claim succeeds == exam.has_distinct_responses()
+
+  for at, situation in exam.situations {
+    if find_doubled(situation.responses) is some((earlier, later)) {
+      problem = error.bad_request("{Letter.all[earlier]} and {Letter.all[later]} read the same")
+      fail error.with_field(problem, "situations[{at}].responses")
+    }
+  }
 }
 
 data ExamEntry is Json { id: Text, title: Text, is_open: Bool }

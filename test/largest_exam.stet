@@ -50,11 +50,14 @@ fn client_for(token: Str, url: Url) -> web.Client {
 // JSON writes this character as six bytes, which makes the largest body too.
 fn filler(size: Size) -> Text { "\u{1}".repeat(size) }
 
+// Responses have to differ, so each ends with another such character.
+fn response(at: Int) -> Text { filler(999) + "{Char(u8(0x10 + at))}" }
+
 fn largest_exam() -> Exam {
   situations = List.filled_by(situation_count, at => Situation {
     topic: at.zero_pad(200),
     prompt: filler(4_000),
-    responses: List.filled(letters.size, filler(1_000)),
+    responses: List.filled_by(letters.size, response),
   })
 
   Exam { title: filler(200), situations }
