@@ -211,6 +211,41 @@ test "nobody is invited to an exam twice, in either role" with scenarios {
   })
 }
 
+fn names_in(exam: Str) -> List<Text> {
+  page = office().get("{exam}/participants")
+  List.filled_by(page.int_at("participants.size"), at => page.text_at("participants.{at}.name"))
+}
+
+fn is_already_invited(reply: Reply) -> Bool {
+  reply.status() == 409 and reply.text_at("error") == "already_invited"
+}
+
+test "a name that reads the same as one in the exam is refused, until that one is withdrawn"
+    with scenarios {
+  with_server(() => {
+    (exam, role) = (create_exam(), each("teacher", "applicant"))
+    ann = invite(exam, "Ann Lee", "teacher")
+    for name in [
+      "Ann  Lee",
+      "ann\u{a0}lee",
+      "Ann\tLee",
+      "\u{feff}Ann Lee",
+      "Ann Lee\u{200b}",
+      "Ann \u{200b} Lee",
+    ] {
+      expect is_already_invited(send_invitation(exam, name, role))
+    }
+
+    for name in ["AnnLee", "Ann Lée"] { expect send_invitation(exam, name, role).status() == 201 }
+    expect send_invitation(create_exam(), "Ann  Lee", role).status() == 201
+
+    expect office().delete(ann.path).status() == 204
+    expect send_invitation(exam, "Ann  Lee", role).status() == 201
+    expect names_in(exam) == ["AnnLee", "Ann Lée", "Ann  Lee"]
+    expect is_already_invited(send_invitation(exam, "Ann Lee", role))
+  })
+}
+
 // `words` has a ranking for each situation, as in "abc cab bca".
 fn Person.hand_in(self, words: Str) -> Reply {
   rankings = words.words().map(word => word.chars.map(letter => "{letter}"))
@@ -772,16 +807,12 @@ fn with_old_data(scene: fn()) {
   scenarios.run(main, settings: ["OFFICE_TOKENS=office:{office_token}"], files: files, scene)
 }
 
-fn names_in(exam: Str) -> List<Text> {
-  page = office().get("{exam}/participants")
-  List.filled_by(page.int_at("participants.size"), at => page.text_at("participants.{at}.name"))
-}
-
 test "an open exam that an older build saved still takes answers and closes" with scenarios {
   with_old_data(() => {
     exam = old_open_exam
     expect office().get(exam).text_at("title") == "\u{200b}"
     expect names_in(exam) == ["Ann Lee", "Ann  Lee", "Bo", "Dee"]
+    expect is_already_invited(send_invitation(exam, "Ann\tLee", "teacher"))
 
     eli = invite(exam, "Eli", "applicant")
     paper = eli.client.get("/paper")
