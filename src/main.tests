@@ -246,6 +246,36 @@ test "a name that reads the same as one in the exam is refused, until that one i
   })
 }
 
+test "however names are pasted, an exam has each person once" (seed: u64) with scenarios {
+  with_server(() => {
+    var rng = random.new(seed), invited = Map<(Text, Text), Person>()
+    exams = [create_exam(), create_exam()]
+    for _ in 0..20 {
+      (exam, meant) = (exams[rng.below(2)], near_misses[rng.below(near_misses.size)])
+      (name, role) = (draw_spelling(edit rng, meant), ["teacher", "applicant"][rng.below(2)])
+      if not invited.has((exam, meant)) {
+        invited[(exam, meant)] = invite(exam, name, role)
+        expect names_in(exam).last() == name
+      } else if rng.below(3) > 0 {
+        expect is_already_invited(send_invitation(exam, name, role))
+      } else if invited.swap_remove((exam, meant)) is some(person) {
+        expect office().delete(person.path).status() == 204
+      }
+    }
+  })
+}
+
+test "of two spellings of a name that are sent at once, only one is invited" with scenarios {
+  with_server(() => {
+    (exam, names) = (create_exam(), ["Ann  Lee", "Ann Lee\u{200b}"])
+    statuses = simulate(only: [], () => {
+      tasks.map_index(2, at => send_invitation(exam, names[at], "teacher").status())
+    })
+
+    expect statuses.sorted() == [201, 409] and names_in(exam).size == 1
+  })
+}
+
 // `words` has a ranking for each situation, as in "abc cab bca".
 fn Person.hand_in(self, words: Str) -> Reply {
   rankings = words.words().map(word => word.chars.map(letter => "{letter}"))
@@ -839,5 +869,18 @@ test "a closed exam that an older build saved has the same key, scores and repor
     for (name, body) in old_replies {
       expect office().get("{old_closed_exam}/{name.trim_suffix(".json")}").bytes() == body
     }
+  })
+}
+
+test "a name that an older build saved twice is taken until both are withdrawn" with scenarios {
+  with_old_data(() => {
+    exam = old_open_exam
+    for _ in ["Ann Lee", "Ann  Lee"] {
+      expect is_already_invited(send_invitation(exam, "Ann Lee", "teacher"))
+      id = office().get("{exam}/participants").text_at("participants.0.id")
+      expect office().delete("{exam}/participants/{id}").status() == 204
+    }
+
+    expect send_invitation(exam, "Ann Lee", "teacher").status() == 201
   })
 }

@@ -1,6 +1,7 @@
 // A teacher or an applicant whom the office has invited to one exam.
 import server/store
 import ./label { Label, label_key }
+import ./wording { reading_key }
 
 pub table Role | max_per_exam: Int {
   teacher      | 200
@@ -9,10 +10,16 @@ pub table Role | max_per_exam: Int {
 
 pub data Participant { exam_id: Text, role: Role, name: Label, token_hash: [u8; 32] }
 
+// This leaves out the role, so nobody is invited to vote twice, or to both vote and apply.
+pub fn name_in_exam(person: Participant) -> (Text, Text) {
+  (person.exam_id, reading_key(person.name))
+}
+
 pub data ParticipantIndexes {
   exam: store.Index<Text>,
-  role: store.Index<(Text, Text)>,  // by exam and role
-  name: store.Index<(Text, Text)>,  // by exam and name
+  role: store.Index<(Text, Text)>,     // by exam and role
+  name: store.Index<(Text, Text)>,     // by exam and name
+  reading: store.Index<(Text, Text)>,  // by exam and how the name reads
   token: store.Index<[u8; 32]>,
 }
 
@@ -21,8 +28,7 @@ pub ParticipantIndexes is store.Indexes<Text, Participant> {
     @exam.add(person.exam_id)
     @role.add((person.exam_id, person.role.name))
     @token.add_unique(person.token_hash)
-
-    // This leaves out the role, so nobody is invited to vote twice, or to both vote and apply.
     @name.add_unique((person.exam_id, label_key(person.name)))
+    @reading.add(name_in_exam(person))
   }
 }

@@ -4,7 +4,7 @@ import server/saved_state { Tx }
 import server/store
 import ./exam { Exam }
 import ./key { Key }
-import ./participant { Participant, ParticipantIndexes }
+import ./participant { Participant, ParticipantIndexes, name_in_exam }
 import ./scoring { Marks }
 import ./validity { closes_rightly, is_valid }
 import ./vault { Vault }
@@ -68,6 +68,12 @@ pub State is saved_state.Stored {
     kept_roles = tx.keeps_rule("an invitation is never edited", roles_are_fixed)
     proved require kept_roles
 
+    kept_names = tx.keeps_rule(
+      "a new name reads differently from every other in its exam",
+      new_names_are_unique(before, after),
+    )
+    proved require kept_names
+
     kept_owners = tx.keeps_rule(
       "people hand in only their own sheet, in their own role",
       only_own_sheets(before, after, tx.user_id),
@@ -112,6 +118,14 @@ pub State is saved_state.Stored {
       proved require if is_valid(before) { closes_rightly(before, after) }
     }
   }
+}
+
+fn new_names_are_unique(before: State, after: State) -> Bool {
+  after.participants.all_new_values(
+    before.participants,
+    it => name_in_exam(it),
+    name => after.participants.count_by(it => it.reading, name) == 1,
+  )
 }
 
 // The role decides which table a sheet is in, and so whether it goes into the key.

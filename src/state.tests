@@ -61,6 +61,20 @@ test "an invitation is never edited" {
     == "an invitation is never edited"
 }
 
+test "a new name reads differently from every other in its exam" {
+  rule = "a new name reads differently from every other in its exam"
+  role = each(Role.all)
+  var before = with_exam()
+  for id in ["ann lee", "ann  lee"] { invite(edit before, id, :teacher) }
+
+  expect broken_rule(before, "office", state => invite(edit state, "bo lee", role)) is none
+  expect broken_rule(before, "office", state => state.participants.remove("ann lee")) is none
+  expect broken_rule(before, "office", state => invite(edit state, "ann\tlee", role)) == rule
+  expect broken_rule(before, "office", state => {
+    for id in ["bo lee", "bo  lee"] { invite(edit state, id, role) }
+  }) == rule
+}
+
 test "an exam has room for 200 teachers and 5,000 applicants" {
   (role, limit) = each((Role.teacher, 200), (Role.applicant, 5_000))
   var before = with_exam()
