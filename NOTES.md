@@ -11,7 +11,8 @@ None.
 5. The service never shows or alters the rankings that I handed in.
 6. There is no key until closing. Closing makes the key and scores everyone who handed in, all at once, and nothing about the exam changes afterward.
 7. No new exam asks me to choose between two responses that read the same.
-8. Every exam that an older build saved gives the same key, scores and report as it would have, even if it would now be refused.
+8. Nobody is newly invited to an exam under a name that reads the same as one that's already in it.
+9. Every exam that an older build saved gives the same key, scores and report as it would have, even if it would now be refused.
 
 ## Other rules
 - A preference is clear if at least 75% of the teachers who handed in share it. The office may choose 60% to 100% when it creates an exam.
@@ -24,8 +25,8 @@ None.
 - The office may withdraw someone until closing, even if they've handed in. Inviting them again is how a lost token or a wrong role is put right, and it lets them answer afresh.
 - Someone who was invited but handed nothing in neither votes nor gets a score of zero.
 - Rankings have no ties and no skipped situations, and can't be read back, even with the token that sent them.
-- A name can be invited to an exam only once, whatever the role. Two people with one name need something to tell them apart, such as an email address.
-- Names, topics and bands' names ignore case and surrounding spaces. A topic is shown as it was first spelled.
+- Two people with one name need something to tell them apart, such as an email address. A name is free again once everyone in the exam whose name reads like it is withdrawn.
+- Topics and bands' names ignore case and surrounding spaces, but not inner spaces or invisible characters. A topic is shown as it was first spelled.
 - A topic's score, and its average, are rounded down too. Topics have no bands.
 - Teachers and applicants are never shown a key or a score. Their tokens don't expire, and still show the paper after closing.
 - An exam can't be edited, reopened or deleted. A rewritten question goes in a new exam.

@@ -67,6 +67,7 @@ An exam has 1 to 100 situations, each with a `topic`, a `prompt` of up to 4,000 
 Two texts **read the same** if they differ only in case, in white space at either end, in the kind or amount of white space between words, in whether an accented letter is one character or two, or in invisible characters. Those are the ones that Unicode calls default-ignorable, such as U+00AD, U+200B and U+FEFF. Nothing more is guessed: other wording, punctuation or accents, or look-alike letters of another alphabet, make a different text. Texts are kept and shown as they were sent.
 
 - An exam is refused if two responses of one situation read the same. The 400 has the `field` `situations[N].responses` for the first such situation, counting from 0, and its message has their letters. Different situations may share a response.
+- A name that reads the same as one in that exam gets 409 `already_invited`, whatever the role.
 
 Exams and invitations that are already saved stay as they are, even those that would now be refused.
 

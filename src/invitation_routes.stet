@@ -7,7 +7,7 @@ import server/verbs { Verbs }
 import ./access { Office }
 import ./label { Label }
 import ./paging { PageQuery }
-import ./participant { Participant, Role }
+import ./participant { Participant, Role, name_in_exam }
 import ./state { database }
 
 pub fn add_routes(edit router: http.Router<Text>) {
@@ -25,7 +25,7 @@ fn invite(office: Office, request: Request, exam_id: Str, invitation: Invitation
     Invitation { name, role } = invitation
     (id, token) = (tx.new_id(), auth.new_token())
     person = Participant { exam_id, role, name, token_hash: token.hash }
-    if state.participants.has_conflict(id, person) {
+    if state.participants.count_by(it => it.name, name_in_exam(person)) > 0 {
       fail error.conflict("Someone of that name is already invited.", code: "already_invited")
     }
 

@@ -5,5 +5,6 @@ pub type Label = Text where it.size <= 200 and has_words(it), "must be 1 to 200 
 
 pub fn has_words(text: Str) -> Bool { not unicode.trim(text).is_empty() }
 
-// Two labels name the same thing if they differ only in case or in the spaces around them.
+// Two topics, or two bands' names, are the same if they differ only in case or in the spaces around
+// them. Saved exams' results depend on this, so it isn't `reading_key`.
 pub fn label_key(label: Str) -> Text { unicode.name_key(label) }

@@ -1,6 +1,6 @@
 // A teacher or an applicant whom the office has invited to one exam.
 import server/store
-import ./label { Label, label_key }
+import ./label { Label }
 import ./wording { reading_key }
 
 pub table Role | max_per_exam: Int {
@@ -17,9 +17,8 @@ pub fn name_in_exam(person: Participant) -> (Text, Text) {
 
 pub data ParticipantIndexes {
   exam: store.Index<Text>,
-  role: store.Index<(Text, Text)>,     // by exam and role
-  name: store.Index<(Text, Text)>,     // by exam and name
-  reading: store.Index<(Text, Text)>,  // by exam and how the name reads
+  role: store.Index<(Text, Text)>,  // by exam and role
+  name: store.Index<(Text, Text)>,  // by exam and how the name reads
   token: store.Index<[u8; 32]>,
 }
 
@@ -28,7 +27,9 @@ pub ParticipantIndexes is store.Indexes<Text, Participant> {
     @exam.add(person.exam_id)
     @role.add((person.exam_id, person.role.name))
     @token.add_unique(person.token_hash)
-    @name.add_unique((person.exam_id, label_key(person.name)))
-    @reading.add(name_in_exam(person))
+
+    // Names that an older build saved may read the same, and a unique index wouldn't start on them.
+    // `State.rules` keeps new ones unique.
+    @name.add(name_in_exam(person))
   }
 }

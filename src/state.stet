@@ -124,7 +124,7 @@ fn new_names_are_unique(before: State, after: State) -> Bool {
   after.participants.all_new_values(
     before.participants,
     it => name_in_exam(it),
-    name => after.participants.count_by(it => it.reading, name) == 1,
+    name => after.participants.count_by(it => it.name, name) == 1,
   )
 }
 
