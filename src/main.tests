@@ -276,6 +276,25 @@ test "of two spellings of a name that are sent at once, only one is invited" wit
   })
 }
 
+test "a text of only white space and invisible characters is refused as blank" with scenarios {
+  with_server(() => {
+    for (from, to, field) in [
+      ("Spring hiring", " \u{feff} ", "title"),
+      ("Conduct", "\u{200b}", "situations[1].topic"),
+      ("Two pupils argue.", "\u{200b}", "situations[1].prompt"),
+      ("Ignore it", "\u{200b}", "situations[1].responses[2]"),
+      ("fail", "\u{200b}", "bands[1].name"),
+    ] {
+      expect refusal_of(exam_with_bands(pass_or_fail).replace(from, to)).0 == field
+    }
+
+    exam = create_exam(exam_json.replace("Spring hiring", "\u{feff}Spring"))
+    expect office().get(exam).text_at("title") == "\u{feff}Spring"
+    reply = send_invitation(exam, "\u{200b}", "teacher")
+    expect reply.status() == 400 and reply.text_at("field") == "name"
+  })
+}
+
 // `words` has a ranking for each situation, as in "abc cab bca".
 fn Person.hand_in(self, words: Str) -> Reply {
   rankings = words.words().map(word => word.chars.map(letter => "{letter}"))
