@@ -3,7 +3,7 @@
 import json { Json }
 import ./bands { Bands, default_bands }
 import ./label { Label, has_words }
-import ./wording { reading_key }
+import ./wording { is_visible, reading_key }
 
 pub const max_situations = 100
 pub const max_responses = 8
@@ -34,7 +34,16 @@ pub data Exam is Json {
   situations: Situations,
 }
 
-// This isn't a `where`, since an exam that an older build saved may break it.
+// The next two aren't `where` clauses, since an exam that an older build saved may break them.
+pub fn Exam.has_visible_texts(self) -> Bool {
+  is_visible(@title)
+    and @bands.all(band => is_visible(band.name))
+    and @situations.all(situation => {
+      Situation { topic, prompt, responses } = situation
+      is_visible(topic) and is_visible(prompt) and responses.all(it => is_visible(it))
+    })
+}
+
 pub fn Exam.has_distinct_responses(self) -> Bool {
   @situations.all(situation => find_doubled(situation.responses) is none)
 }

@@ -7,7 +7,7 @@ import server/request_search
 import server/scenarios { Reply, TestClient, anonymous, as_user, power_loss, start }
 import server/two_worlds { Worlds }
 import ./drawn { draw_exam, draw_words }
-import ./pasted { draw_spelling, near_misses }
+import ./pasted { draw_blank, draw_spelling, invisibles, near_misses }
 import ./plain_closing { Outcome, PlainSituation, Sitter, Sitting, letters }
 
 const office_token = "the-hiring-office-test-token"
@@ -292,6 +292,28 @@ test "a text of only white space and invisible characters is refused as blank" w
     expect office().get(exam).text_at("title") == "\u{feff}Spring"
     reply = send_invitation(exam, "\u{200b}", "teacher")
     expect reply.status() == 400 and reply.text_at("field") == "name"
+  })
+}
+
+test "invisible texts get just the refusal that spaces do, whatever else is wrong" (seed: u64)
+    with scenarios {
+  with_server(() => {
+    var rng = random.new(seed)
+    blank = "{draw_blank(edit rng)}{invisibles[rng.below(invisibles.size)]}{draw_blank(edit rng)}"
+
+    // Some of the exam's texts are to be blank, and it may have another fault too.
+    var body = exam_with_bands(pass_or_fail)
+    texts = ["pass", "fail", "Spring hiring", "Safety", "Two pupils argue.", "Part them", "Talk"]
+    for _ in 0..1 + rng.below(3) { body = body.replace(texts[rng.below(texts.size)], "BLANK") }
+    (from, to) = each(("Water", "Water"), ("Water", ""), (":0", ":1"), ("Phone", "Leave"))
+    body = body.replace(from, to)
+    expect refusal_of(body.replace(`"BLANK"`, json.quote(blank)))
+      == refusal_of(body.replace("BLANK", " "))
+
+    for exam in [create_exam(), "/exams/missing"] {
+      reply = send_invitation(exam, blank, "teacher")
+      expect reply.status() == 400 and reply.body == send_invitation(exam, " ", "teacher").body
+    }
   })
 }
 

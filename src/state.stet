@@ -8,6 +8,7 @@ import ./participant { Participant, ParticipantIndexes, name_in_exam }
 import ./scoring { Marks }
 import ./validity { closes_rightly, is_valid }
 import ./vault { Vault }
+import ./wording { is_visible }
 
 pub const min_teachers = 3
 
@@ -74,6 +75,9 @@ pub State is saved_state.Stored {
     )
     proved require kept_names
 
+    kept_visible = tx.keeps_rule("no new text is invisible", new_texts_are_visible(before, after))
+    proved require kept_visible
+
     kept_owners = tx.keeps_rule(
       "people hand in only their own sheet, in their own role",
       only_own_sheets(before, after, tx.user_id),
@@ -126,6 +130,11 @@ fn new_names_are_unique(before: State, after: State) -> Bool {
     it => name_in_exam(it),
     name => after.participants.count_by(it => it.name, name) == 1,
   )
+}
+
+fn new_texts_are_visible(before: State, after: State) -> Bool {
+  after.exams.all_changes(before.exams, (_, _, now) => now?.has_visible_texts() else true)
+    and after.participants.all_new_values(before.participants, it => it.name, it => is_visible(it))
 }
 
 // The role decides which table a sheet is in, and so whether it goes into the key.

@@ -1,6 +1,7 @@
 // These tests break each rule in `State.rules` on purpose. The routes never do, so nothing else
 // would notice if a rule were weakened or removed.
 import sha256
+import ./bands { Band }
 import ./exam { Situation }
 import ./participant { Role }
 import ./samples { rankings_in }
@@ -73,6 +74,23 @@ test "a new name reads differently from every other in its exam" {
   expect broken_rule(before, "office", state => {
     for id in ["bo lee", "bo  lee"] { invite(edit state, id, role) }
   }) == rule
+}
+
+test "no new text is invisible" {
+  (rule, invisible) = ("no new text is invisible", " \u{200b}")
+  expect broken_rule(with_exam(), "office", state => invite(edit state, invisible, :teacher))
+    == rule
+
+  var exam = sample_exam("Fall")
+  match each(0..5) {
+    0 => exam.title = invisible
+    1 => exam.bands = [Band { name: invisible, min_score: 0 }]
+    2 => exam.situations[0].topic = invisible
+    3 => exam.situations[0].prompt = invisible
+    else => exam.situations[0].responses[1] = invisible
+  }
+
+  expect broken_rule(with_exam(), "office", state => state.exams.put("new", exam)) == rule
 }
 
 test "an exam has room for 200 teachers and 5,000 applicants" {

@@ -11,3 +11,12 @@ pub fn reading_key(text: Str) -> Text {
 
   unicode.name_key(unicode.words(visible).join(" "))
 }
+
+// Whether there's more to a text than white space and invisible characters.
+pub fn is_visible(text: Str) -> Bool {
+  for char in text.chars {
+    if not char.is_space() and not unicode.is_default_ignorable(char) { return true }
+  }
+
+  false
+}

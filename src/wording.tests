@@ -17,3 +17,9 @@ test "each run of white space is one space, and counts only between words" {
     expect reading_key("Ann{it}Lee") != reading_key("AnnLee")
   }
 }
+
+test "a text is visible unless it's all white space and invisible characters" {
+  for it in spaces + invisibles {
+    expect not is_visible("{it} {it}") and is_visible("{it}.{it}")
+  }
+}
