@@ -68,6 +68,7 @@ Two texts **read the same** if they differ only in case, in white space at eithe
 
 - An exam is refused if two responses of one situation read the same. The 400 has the `field` `situations[N].responses` for the first such situation, counting from 0, and its message has their letters. Different situations may share a response.
 - A name that reads the same as one in that exam gets 409 `already_invited`, whatever the role.
+- A title, topic, prompt, response or name, a band's included, gets 400 if it's blank, which means that it has only white space and invisible characters.
 
 Exams and invitations that are already saved stay as they are, even those that would now be refused.
 

@@ -1,6 +1,5 @@
 // What the hiring office writes: an exam's situations and its settings. None of it changes once the
 // exam is created.
-import json { Json }
 import ./bands { Bands, default_bands }
 import ./label { Label, has_words }
 import ./wording { is_visible, reading_key }
@@ -19,7 +18,7 @@ pub type ResponseCount = Int where 2 <= it <= max_responses
 pub type Responses = List<ResponseText>
   where 2 <= it.size <= max_responses, "must have 2 to 8 responses"
 
-pub data Situation is Json { topic: Label, prompt: Prompt, responses: Responses }
+pub data Situation { topic: Label, prompt: Prompt, responses: Responses }
 
 pub type Situations = List<Situation>
   where 1 <= it.size <= max_situations, "must have 1 to 100 situations"
@@ -27,7 +26,7 @@ pub type Situations = List<Situation>
 // The share of the teachers who have to put two responses in the same order for it to be clear.
 pub type AgreementPercent = Int where 60 <= it <= 100
 
-pub data Exam is Json {
+pub data Exam {
   title: Label,
   agreement_percent: AgreementPercent = 75,
   bands: Bands = default_bands,

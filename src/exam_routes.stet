@@ -6,6 +6,7 @@ import server/verbs { Verbs }
 import ./access { Office }
 import ./bands { Band }
 import ./exam { Exam, find_doubled }
+import ./new_exam { NewExam }
 import ./paging { PageQuery }
 import ./paper { Question }
 import ./participant { Role }
@@ -19,16 +20,16 @@ pub fn add_routes(edit router: http.Router<Text>) {
   // The largest exam fits even if each of its bytes is sent as a six-byte JSON escape.
   router.with(
     http.Options { max_body: 8 << 20, cpu: 2s },
-    // allow(mass-assignment): the office writes every field of an Exam.
     group => group.write("POST /exams", create),
   )
 }
 
 data CreatedExam is Json { id: Text }
 
-fn create(office: Office, request: Request, exam: Exam) -> Response {
-  check_distinct_responses(exam)
+fn create(office: Office, request: Request, new: NewExam) -> Response {
   database.write(request, office, (state, tx) => {
+    exam = new.to_exam()
+    check_distinct_responses(exam)
     id = tx.new_id()
     state.exams.insert(id, exam)
     Created(CreatedExam { id }).respond()

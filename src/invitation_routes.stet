@@ -5,7 +5,7 @@ import server/auth
 import server/http { Created, Request, Response }
 import server/verbs { Verbs }
 import ./access { Office }
-import ./label { Label }
+import ./label { NewLabel }
 import ./paging { PageQuery }
 import ./participant { Participant, Role, name_in_exam }
 import ./state { database }
@@ -16,7 +16,7 @@ pub fn add_routes(edit router: http.Router<Text>) {
   router.write("DELETE /exams/:exam_id/participants/:id", withdraw)
 }
 
-data Invitation is Json { name: Label, role: Role }
+data Invitation is Json { name: NewLabel, role: Role }
 data ParticipantEntry is Json { id: Text, name: Text, role: Role, handed_in: Bool }
 
 fn invite(office: Office, request: Request, exam_id: Str, invitation: Invitation) -> Response {

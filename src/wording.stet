@@ -14,9 +14,5 @@ pub fn reading_key(text: Str) -> Text {
 
 // Whether there's more to a text than white space and invisible characters.
 pub fn is_visible(text: Str) -> Bool {
-  for char in text.chars {
-    if not char.is_space() and not unicode.is_default_ignorable(char) { return true }
-  }
-
-  false
+  text.chars.any(char => not char.is_space() and not unicode.is_default_ignorable(char))
 }
