@@ -544,6 +544,16 @@ test "a topic adds up its situations however it's spelled, and the office's band
   })
 }
 
+test "topics and bands' names that only read the same are still different" with scenarios {
+  with_server(() => {
+    bands = pass_or_fail.replace("fail", "pass\u{200b}")
+    body = exam_with_bands(bands).replace("Safety", "First aid").replace("Conduct", "First  aid")
+    report = office().get("{closed_exam(panel, [], body)}/report")
+    expect [0, 1].map(at => report.text_at("topics.{at}.topic")) == ["First aid", "First  aid"]
+    expect [0, 1].map(at => report.text_at("bands.{at}.name")) == ["pass", "pass\u{200b}"]
+  })
+}
+
 test "if every situation is dropped, nobody gets a score or a band" with scenarios {
   with_server(() => {
     exam = closed_exam(["abc abc abc", "abc abc abc", "cba cba cba"], ["abc abc abc"])
