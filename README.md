@@ -68,7 +68,7 @@ Two texts **read the same** if they differ only in case, in white space at eithe
 
 - An exam is refused if two responses of one situation read the same. The 400 has the `field` `situations[N].responses` for the first such situation, counting from 0, and its message has their letters. Different situations may share a response.
 - A name that reads the same as one in that exam gets 409 `already_invited`, whatever the role.
-- A title, topic, prompt, response or name, a band's included, gets 400 if it's blank, which means that it has only white space and invisible characters.
+- A text is blank if it has only white space and invisible characters. A blank title, topic, prompt, response, or name of a person or a band gets 400, with its `field`.
 
 Exams and invitations that are already saved stay as they are, even those that would now be refused.
 
@@ -85,6 +85,7 @@ Exams and invitations that are already saved stay as they are, even those that w
 - In that same change, each applicant who handed in gets the points and score that their own sheet earns under that key, and nobody else gets any.
 - A saved sheet ranks every response of every situation, and belongs to someone who is invited to that exam in that role.
 - No route edits an exam or a sheet of rankings, or changes a closed exam's people, rankings, key or scores.
+- No situation of a new exam has two responses that read the same, and nobody is newly invited under a name that reads the same as another in that exam. No new text is blank. Which texts read the same, and which are blank, is only tested.
 
 These start from an empty data folder that only this program writes, and take the store library's word for what its tables do.
 
@@ -103,4 +104,4 @@ The key and the scores themselves can give rankings away, as with a small panel 
 
 **Checked on every change:** a key is saved together with as many scores as there are applicants who handed in, and an exam stays within its limits on people.
 
-**Only tested:** that paging through the scores lists each applicant once, in order; which spellings are the same topic or name, and the order of the topics; the numbers of people who were invited or handed in; who may call each route; and that a race, a crash or a full disk never loses acknowledged rankings or leaves half a closing. Whole closings of drawn exams are compared with the plain model in src/plain_closing.tests, and test/largest_exam.stet runs the largest exam through the built server.
+**Only tested:** that paging through the scores lists each applicant once, in order; which spellings are the same topic or band's name, and the order of the topics; that a sound exam or a free name is accepted and kept as it was sent, and what a refusal says; that data from an older build opens and gives the same results; the numbers of people who were invited or handed in; who may call each route; and that a race, a crash or a full disk never loses acknowledged rankings or leaves half a closing. Whole closings of drawn exams are compared with the plain model in src/plain_closing.tests, test/old_data is a data folder that an older build wrote, and test/largest_exam.stet runs the largest exam through the built server.
