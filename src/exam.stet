@@ -1,5 +1,5 @@
 // What the hiring office writes: an exam's situations and its settings. None of it changes once the
-// exam is created.
+// exam is created. A first exam and its later rounds, which are exams too, make a series.
 import ./bands { Bands, default_bands }
 import ./label { Label, has_words }
 import ./wording { is_visible, reading_key }
@@ -31,6 +31,14 @@ pub data Exam {
   agreement_percent: AgreementPercent = 75,
   bands: Bands = default_bands,
   situations: Situations,
+  round_of: Text? = none,  // the first exam's id, if this is a round
+}
+
+// Whether people are asked the same, and judged the same way, in both.
+pub fn Exam.is_same_test(self, other: Exam) -> Bool {
+  @situations == other.situations
+    and @agreement_percent == other.agreement_percent
+    and @bands == other.bands
 }
 
 // The next two aren't `where` clauses, since an exam that an older build saved may break them.

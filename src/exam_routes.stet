@@ -1,4 +1,4 @@
-// The office's routes for creating and finding exams.
+// The office's routes for creating and finding exams and their rounds.
 import error
 import json { Json }
 import server/http { Created, Request, Response }
@@ -6,11 +6,13 @@ import server/verbs { Verbs }
 import ./access { Office }
 import ./bands { Band }
 import ./exam { Exam, find_doubled }
+import ./label { NewLabel }
 import ./new_exam { NewExam }
 import ./paging { PageQuery }
 import ./paper { Question }
 import ./participant { Role }
 import ./ranking { Letter }
+import ./scoring { possible_points }
 import ./state { State, database }
 
 pub fn add_routes(edit router: http.Router<Text>) {
@@ -21,6 +23,12 @@ pub fn add_routes(edit router: http.Router<Text>) {
   router.with(
     http.Options { max_body: 8 << 20, cpu: 2s },
     group => group.write("POST /exams", create),
+  )
+
+  // A round's body is small, but its texts are checked as a new exam's are.
+  router.with(
+    http.Options { cpu: 2s },
+    group => group.write("POST /exams/:exam_id/rounds", start_round),
   )
 }
 
@@ -47,7 +55,36 @@ fn check_distinct_responses(exam: Exam) {
   }
 }
 
-data ExamEntry is Json { id: Text, title: Text, is_open: Bool }
+data NewRound is Json { title: NewLabel }
+
+fn start_round(office: Office, request: Request, exam_id: Str, new: NewRound) -> Response {
+  database.write(request, office, (state, tx) => {
+    round = new_round(state, exam_id, new.title)
+    id = tx.new_id()
+    state.exams.insert(id, round)
+    Created(CreatedExam { id }).respond()
+  })
+}
+
+fn new_round(state: State, exam_id: Str, title: NewLabel) -> Exam {
+  first_id = state.first_exam_id(exam_id)
+  (first, closing) = state.closed_exam(first_id)
+  if possible_points(closing.key) == 0 {
+    fail error.conflict("The exam has no points to earn.", code: "not_reusable")
+  }
+
+  if not first.has_visible_texts() or not first.has_distinct_responses() {
+    fail error.conflict(
+      "The exam has a blank text, or two responses that read the same.",
+      code: "not_reusable",
+    )
+  }
+
+  Exam { ..first, title, round_of: first_id }
+}
+
+data ExamEntry { id: Text, title: Text, is_open: Bool, round_of: Text? }
+ExamEntry is Json { writes_null = true }
 
 data ExamPage { exams: List<ExamEntry>, next: Text? }
 ExamPage is Json { writes_null = true }
@@ -58,6 +95,7 @@ fn list(_: Office, request: Request, query: PageQuery) -> ExamPage {
       id,
       title: exam.title,
       is_open: not state.closings.has(id),
+      round_of: exam.round_of,
     })
 
     ExamPage { exams: page.items, next: page.next }
@@ -66,16 +104,19 @@ fn list(_: Office, request: Request, query: PageQuery) -> ExamPage {
 
 data Turnout is Json { invited: Int, handed_in: Int }
 
-data ExamDetails is Json {
+data ExamDetails {
   id: Text,
   title: Text,
   is_open: Bool,
+  round_of: Text?,
   agreement_percent: Int,
   bands: List<Band>,
   teachers: Turnout,
   applicants: Turnout,
   situations: List<Question>,
 }
+
+ExamDetails is Json { writes_null = true }
 
 fn show(_: Office, request: Request, exam_id: Str) -> ExamDetails {
   database.read(request, state => {
@@ -84,9 +125,10 @@ fn show(_: Office, request: Request, exam_id: Str) -> ExamDetails {
       id: exam_id,
       title: exam.title,
       is_open: not state.closings.has(exam_id),
+      round_of: exam.round_of,
       agreement_percent: exam.agreement_percent,
       bands: exam.bands,
-      teachers: turnout(state, exam_id, :teacher),
+      teachers: turnout(state, exam.round_of else exam_id, :teacher),
       applicants: turnout(state, exam_id, :applicant),
       situations: paper.questions(exam),
     }

@@ -935,3 +935,117 @@ test "a name that an older build saved twice is taken until both are withdrawn" 
     expect send_invitation(exam, "Ann Lee", "teacher").status() == 201
   })
 }
+
+fn is_refused(reply: Reply, code: Str) -> Bool {
+  reply.status() == 409 and reply.text_at("error") == code
+}
+
+fn id_in(path: Str) -> Text { path.cut_last('/').1 else panic("not a path") }
+
+fn send_round(exam: Str, title: Str = "Autumn") -> Reply {
+  office().post("{exam}/rounds", json.object().put("title", title).finish())
+}
+
+// Returns the new round's path.
+fn start_round(exam: Str, title: Str = "Autumn") -> Text {
+  reply = send_round(exam, title)
+  expect reply.status() == 201
+  "/exams/{reply.text_at("id")}"
+}
+
+// Invites this person, and has them hand in.
+fn sit_as(exam: Str, name: Str, words: Str, role: Str = "applicant") -> Person {
+  person = invite(exam, name, role)
+  expect person.hand_in(words).status() == 204
+  person
+}
+
+// Dee has handed in, and Fay hasn't.
+data FirstExam { path: Text, dee: Person, fay: Person }
+
+// Returns an exam that's ready to close. Its third situation is divided, which leaves 5 points.
+fn first_exam() -> FirstExam {
+  path = create_exam(exam_json.replace(`"Safety","prompt":"A pupil`, `"Conduct","prompt":"A pupil`))
+  for (name, words) in [("Ann Lee", "abc abc abc"), ("Bo", "abc abc bca"), ("Cy", "abc acb cab")] {
+    _ = sit_as(path, name, words, "teacher")
+  }
+
+  dee = sit_as(path, "Dee", "abc acb cba")
+  _ = sit_as(path, "Eli", "bac abc abc")
+  _ = invite(path, "Gus", "teacher")
+  FirstExam { path, dee, fay: invite(path, "Fay", "applicant") }
+}
+
+fn closed_first_exam() -> FirstExam {
+  first = first_exam()
+  expect close(first.path).status() == 200
+  first
+}
+
+test "only the office starts a round, with a title alone, once the first exam is closed"
+    with scenarios {
+  with_server(() => {
+    FirstExam { path: first, dee, .. } = first_exam()
+    expect is_refused(send_round(first), "not_closed")
+    expect close(first).status() == 200
+
+    for title in ["\u{200b}", " ", "x".repeat(201)] {
+      reply = send_round(first, title)
+      expect reply.status() == 400 and reply.text_at("field") == "title"
+    }
+
+    expect office().post("{first}/rounds", `{"title":"Easy","agreement_percent":60}`).status()
+      == 400
+    expect send_round("/exams/missing").status() == 404
+    expect dee.client.post("{first}/rounds", `{"title":"Again"}`).status() == 403
+    expect office().get("/exams").int_at("exams.size") == 1
+    expect send_round(first).status() == 201
+  })
+}
+
+test "a round is an open exam, with the first one's numbers of teachers" with scenarios {
+  with_server(() => {
+    first = closed_first_exam().path
+    round = start_round(first)
+    (listed, shown) = (office().get("/exams"), office().get(round))
+    expect listed.json_at("exams.0.round_of") == "null"
+    expect office().get(first).json_at("round_of") == "null"
+    expect listed.text_at("exams.1.round_of") == id_in(first)
+    expect listed.json_at("exams.1.is_open") == "true"
+    expect shown.text_at("round_of") == id_in(first) and shown.text_at("title") == "Autumn"
+    expect shown.json_at("teachers") == `{"invited":4,"handed_in":3}`
+    expect shown.json_at("applicants") == `{"invited":0,"handed_in":0}`
+    expect names_in(round).is_empty()
+
+    for page in ["key", "scores", "report"] {
+      expect is_refused(office().get("{round}/{page}"), "not_closed")
+      expect office().get("{first}/{page}").status() == 200
+    }
+  })
+}
+
+test "a round repeats the first exam, even if it's started from another round" with scenarios {
+  with_server(() => {
+    body = exam_with_bands(pass_or_fail).replace(`"title"`, `"agreement_percent":70,"title"`)
+    first = closed_exam(panel, [], body)
+    round = start_round(start_round(first, "Summer"))
+    expect office().get(round).text_at("round_of") == id_in(first)
+    for field in ["situations", "agreement_percent", "bands"] {
+      expect office().get(round).json_at(field) == office().get(first).json_at(field)
+    }
+
+    paper = invite(round, "Hal", "applicant").client.get("/paper")
+    expect paper.text_at("title") == "Autumn" and paper.int_at("situations.size") == 3
+    expect paper.json_at("situations") == office().get(first).json_at("situations")
+  })
+}
+
+fn exam_without_points() -> Text {
+  closed_exam(["abc", "bca", "cab"], ["abc"], exam_with_responses([["Leave", "Phone", "Wait"]]))
+}
+
+test "an exam with no points to earn has no rounds" with scenarios {
+  with_server(() => {
+    expect is_refused(send_round(exam_without_points()), "not_reusable")
+  })
+}

@@ -51,5 +51,6 @@ pub fn NewExam.to_exam(self) -> Exam {
       prompt: it.prompt,
       responses: it.responses.map(text => text),
     }),
+    round_of: none,
   }
 }

@@ -1,5 +1,4 @@
 // The office's routes for reading a closed exam's results.
-import error
 import json { Json }
 import server/http { Request }
 import server/verbs { Verbs }
@@ -22,23 +21,6 @@ pub fn add_routes(edit router: http.Router<Text>) {
   router.read("GET /exams/:exam_id/scores", list_scores)
 }
 
-spec fn is_closed(state: State, exam_id: Str) -> Bool {
-  state.exams.row(exam_id) is not none and state.closings.row(exam_id) is not none
-}
-
-fn closed_exam(state: State, exam_id: Str) -> (Exam, Closing) {
-  claim succeeds == is_closed(state, exam_id)
-  claim if succeeds {
-    state.exams.row(exam_id) == result.0 and state.closings.row(exam_id) == result.1
-  }
-
-  exam = error.found(state.exams.get(exam_id))
-  closing = state.closings.get(exam_id)
-    else fail error.conflict("There's no key until the exam is closed.", code: "not_closed")
-
-  (exam, closing)
-}
-
 data AnswerKey is Json { situations: List<SituationReport> }
 
 fn show_key(_: Office, request: Request, exam_id: Str) -> AnswerKey {
@@ -46,12 +28,12 @@ fn show_key(_: Office, request: Request, exam_id: Str) -> AnswerKey {
 }
 
 fn answer_key(state: State, exam_id: Str) -> AnswerKey {
-  claim succeeds == is_closed(state, exam_id)
-  claim if succeeds and closed_exam(state, exam_id) returns (exam, closing) {
+  claim succeeds == state.is_closed(exam_id)
+  claim if succeeds and state.closed_exam(exam_id) returns (exam, closing) {
     result.situations == situation_reports(exam, closing.key)
   }
 
-  (exam, closing) = closed_exam(state, exam_id)
+  (exam, closing) = state.closed_exam(exam_id)
   AnswerKey { situations: situation_reports(exam, closing.key) }
 }
 
@@ -70,8 +52,8 @@ fn show_report(_: Office, request: Request, exam_id: Str) -> Report {
 }
 
 fn report_on(state: State, exam_id: Str) -> Report {
-  claim succeeds == is_closed(state, exam_id)
-  claim if succeeds and closed_exam(state, exam_id) returns (exam, closing) {
+  claim succeeds == state.is_closed(exam_id)
+  claim if succeeds and state.closed_exam(exam_id) returns (exam, closing) {
     saved = state.marks.entries().filter(row => row.0.0 == exam_id).map(row => row.1)
     topics = topics_of(exam, closing.key)
     result.applicants == saved.size
@@ -81,7 +63,7 @@ fn report_on(state: State, exam_id: Str) -> Report {
       and lists_the_dropped(result.needs_rewriting, exam, closing.key)
   }
 
-  (exam, closing) = closed_exam(state, exam_id)
+  (exam, closing) = state.closed_exam(exam_id)
   everyone = by_exam.rows_of(state.marks, exam_id).map(row => row.1)
   Report {
     title: exam.title,
@@ -117,17 +99,17 @@ spec fn is_own_row(
 }
 
 fn score_page(state: State, exam_id: Str, query: PageQuery) -> ScorePage {
-  claim succeeds == is_closed(state, exam_id)
+  claim succeeds == state.is_closed(exam_id)
 
   // Which rows are on a page is only tested.
-  claim if succeeds and closed_exam(state, exam_id) returns (exam, closing) {
+  claim if succeeds and state.closed_exam(exam_id) returns (exam, closing) {
     topics = topics_of(exam, closing.key)
     every shown in result.applicants {
       is_own_row(shown, state, exam_id, exam.bands, closing.key, topics)
     }
   }
 
-  (exam, closing) = closed_exam(state, exam_id)
+  (exam, closing) = state.closed_exam(exam_id)
   topics = topics_of(exam, closing.key)
   page = state.marks.all().under(exam_id).page(query.from, query.limit, (row_key, _) => {
     score_row(state, exam_id, row_key.1, exam.bands, closing.key, topics)

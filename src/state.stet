@@ -35,6 +35,29 @@ pub fn State.open_exam(self, exam_id: Str) -> Exam {
   error.found(@exams.get(exam_id))
 }
 
+// Returns the id of the first exam in this one's series, which is its own unless it's a round.
+pub fn State.first_exam_id(self, exam_id: Str) -> Text {
+  error.found(@exams.read(exam_id, exam => copy exam.round_of)) else exam_id
+}
+
+// Returns an exam whose results may be read.
+pub fn State.closed_exam(self, exam_id: Str) -> (Exam, Closing) {
+  claim succeeds == @is_closed(exam_id)
+  claim if succeeds {
+    @exams.row(exam_id) == result.0 and @closings.row(exam_id) == result.1
+  }
+
+  exam = error.found(@exams.get(exam_id))
+  closing = @closings.get(exam_id)
+    else fail error.conflict("There's no key until the exam is closed.", code: "not_closed")
+
+  (exam, closing)
+}
+
+pub spec fn State.is_closed(self, exam_id: Str) -> Bool {
+  @exams.row(exam_id) is not none and @closings.row(exam_id) is not none
+}
+
 pub fn State.invited_count(self, exam_id: Str, role: participant.Role) -> Int {
   @participants.count_by(it => it.role, (exam_id, role.name))
 }
@@ -62,6 +85,12 @@ pub State is saved_state.Stored {
       exams.all_changes(before.exams, (_, _, now) => now?.has_distinct_responses() else true),
     )
     proved require kept_distinct
+
+    kept_rounds = tx.keeps_rule(
+      "a round repeats a first exam that's closed",
+      new_rounds_repeat_their_first(before, after),
+    )
+    proved require kept_rounds
 
     // Otherwise an applicant could be made a teacher after handing in.
     roles_are_fixed =
@@ -122,6 +151,15 @@ pub State is saved_state.Stored {
       proved require if is_valid(before) { closes_rightly(before, after) }
     }
   }
+}
+
+fn new_rounds_repeat_their_first(before: State, after: State) -> Bool {
+  after.exams.all_changes(before.exams, (_, _, now) => {
+    round = now else return true
+    first_id = round.round_of else return true
+    first = before.exams.get(first_id) else return false
+    first.round_of is none and before.closings.has(first_id) and round.is_same_test(first)
+  })
 }
 
 fn new_names_are_unique(before: State, after: State) -> Bool {

@@ -189,3 +189,33 @@ test "nothing about a closed exam changes" {
   expect broken_rule(closed, "office", state => state.closings.remove("exam")) == rule
   expect broken_rule(closed, "office", state => save_marks(edit state, 51)) == rule
 }
+
+fn sample_round(first_id: Str = "exam") -> Exam {
+  Exam { ..sample_exam("Fall"), round_of: first_id }
+}
+
+// The first exam is closed, and has two open rounds.
+fn with_rounds() -> State {
+  var state = with_applicants()
+  save_key(edit state)
+  save_marks(edit state, 50)
+  for id in ["round", "other round"] { state.exams.insert(id, sample_round()) }
+  state
+}
+
+test "a round repeats a first exam that's closed" {
+  rule = "a round repeats a first exam that's closed"
+  var before = with_rounds(), round = sample_round()
+  before.closings.put("round", Closing { closed_at: Moment.epoch(), key: [] })
+  before.exams.insert("open", sample_exam("Winter"))
+  expect broken_rule(before, "office", state => state.exams.put("new", round)) is none
+
+  match each(0..4) {
+    0 => round.round_of = each("missing", "open", "round")
+    1 => round.agreement_percent = 60
+    2 => round.bands = [Band { name: "all", min_score: 0 }]
+    else => round.situations[0].responses.reverse()
+  }
+
+  expect broken_rule(before, "office", state => state.exams.put("new", round)) == rule
+}
