@@ -1,9 +1,11 @@
-// Closing an exam, which makes its key and scores its applicants in one change.
+// Closing an exam, which saves its key and scores its applicants in one change.
 import error
 import json { Json }
 import server/http { Request, Response }
 import server/verbs { Verbs }
 import ./access { Office }
+import ./exam { Exam }
+import ./key { Key }
 import ./state { Closing, State, database, min_teachers }
 import ./validity { has_right_key, has_right_marks, is_valid }
 
@@ -18,7 +20,7 @@ fn close(office: Office, request: Request, exam_id: Str) -> Response {
     close_exam(edit state, exam_id, tx.now)
     closed = Closed {
       closed_at: tx.now,
-      teachers: state.vault.count(exam_id, :teacher),
+      teachers: state.vault.count(state.first_exam_id(exam_id), :teacher),
       applicants: state.vault.count(exam_id, :applicant),
     }
 
@@ -37,11 +39,24 @@ fn close_exam(edit state: State, exam_id: Str, now: Moment) {
 
   // Closing is refused for no other reason.
   claim succeeds
-    == (old state.exams.row(exam_id) is not none
+    == (old state.exams.row(exam_id) is some(asked)
       and old state.closings.row(exam_id) is none
-      and old state.vault.count(exam_id, :teacher) >= 3)
+      and (asked.round_of is not none or old state.vault.count(exam_id, :teacher) >= 3))
 
   exam = state.open_exam(exam_id)
+  key = key_for(state, exam_id, exam)
+  for (id, marks) in state.vault.mark_applicants(exam_id, key) {
+    state.marks.insert((exam_id, id), marks)
+  }
+
+  state.closings.insert(exam_id, Closing { closed_at: now, key })
+}
+
+fn key_for(state: State, exam_id: Str, exam: Exam) -> Key {
+  if exam.round_of is some(first_id) {
+    return state.closings.get(first_id)?.key else panic("a round's first exam is closed")
+  }
+
   if state.vault.count(exam_id, :teacher) < min_teachers {
     fail error.conflict(
       "At least {min_teachers} teachers have to hand in first.",
@@ -49,10 +64,5 @@ fn close_exam(edit state: State, exam_id: Str, now: Moment) {
     )
   }
 
-  key = state.vault.key(exam_id, exam)
-  for (id, marks) in state.vault.mark_applicants(exam_id, key) {
-    state.marks.insert((exam_id, id), marks)
-  }
-
-  state.closings.insert(exam_id, Closing { closed_at: now, key })
+  state.vault.key(exam_id, exam)
 }

@@ -21,8 +21,12 @@ data ParticipantEntry is Json { id: Text, name: Text, role: Role, handed_in: Boo
 
 fn invite(office: Office, request: Request, exam_id: Str, invitation: Invitation) -> Response {
   database.write(request, office, (state, tx) => {
-    _ = state.open_exam(exam_id)
+    exam = state.open_exam(exam_id)
     Invitation { name, role } = invitation
+    if role is :teacher and exam.round_of is not none {
+      fail error.conflict("A round is scored by the first exam's teachers.", code: "panel_is_fixed")
+    }
+
     (id, token) = (tx.new_id(), auth.new_token())
     person = Participant { exam_id, role, name, token_hash: token.hash }
     if state.participants.count_by(it => it.name, name_in_exam(person)) > 0 {

@@ -216,9 +216,11 @@ fn names_in(exam: Str) -> List<Text> {
   List.filled_by(page.int_at("participants.size"), at => page.text_at("participants.{at}.name"))
 }
 
-fn is_already_invited(reply: Reply) -> Bool {
-  reply.status() == 409 and reply.text_at("error") == "already_invited"
+fn is_refused(reply: Reply, code: Str) -> Bool {
+  reply.status() == 409 and reply.text_at("error") == code
 }
+
+fn is_already_invited(reply: Reply) -> Bool { is_refused(reply, "already_invited") }
 
 test "a name that reads the same as one in the exam is refused, until that one is withdrawn"
     with scenarios {
@@ -936,10 +938,6 @@ test "a name that an older build saved twice is taken until both are withdrawn" 
   })
 }
 
-fn is_refused(reply: Reply, code: Str) -> Bool {
-  reply.status() == 409 and reply.text_at("error") == code
-}
-
 fn id_in(path: Str) -> Text { path.cut_last('/').1 else panic("not a path") }
 
 fn send_round(exam: Str, title: Str = "Autumn") -> Reply {
@@ -1047,5 +1045,86 @@ fn exam_without_points() -> Text {
 test "an exam with no points to earn has no rounds" with scenarios {
   with_server(() => {
     expect is_refused(send_round(exam_without_points()), "not_reusable")
+  })
+}
+
+test "a round takes no teacher, whatever the name" with scenarios {
+  with_server(() => {
+    round = start_round(closed_first_exam().path)
+    _ = invite(round, "Hal", "applicant")
+    for name in ["Zed", "Ann Lee", "Hal"] {
+      expect is_refused(send_invitation(round, name, "teacher"), "panel_is_fixed")
+    }
+
+    expect names_in(round) == ["Hal"]
+  })
+}
+
+fn results_of(exam: Str) -> List<Text> {
+  ["key", "scores", "report"].map(page => {
+    reply = office().get("{exam}/{page}")
+    expect reply.status() == 200
+    reply.body
+  })
+}
+
+// Returns a round that Hal, Fay and Ivy have handed in to.
+fn autumn_round(first: Str) -> Text {
+  round = start_round(first)
+  for (name, words) in [("Hal", "bac abc abc"), ("Fay", "cba bac abc"), ("Ivy", "abc abc abc")] {
+    _ = sit_as(round, name, words)
+  }
+
+  round
+}
+
+test "closing a round scores its own applicants by the first exam's key" with scenarios {
+  with_server(() => {
+    FirstExam { path: first, fay, .. } = closed_first_exam()
+    before = results_of(first)
+    round = autumn_round(first)
+    expect is_refused(fay.hand_in("abc abc abc"), "closed")
+    closed = close(round)
+    expect closed.int_at("teachers") == 3 and closed.int_at("applicants") == 3
+
+    scores = office().get("{round}/scores")
+    expect scores.int_at("applicants.size") == 3
+    for at, (name, score, band) in [
+      ("Hal", 80, "good"),
+      ("Fay", 20, "low"),
+      ("Ivy", 100, "strong"),
+    ] {
+      expect scores.text_at("applicants.{at}.name") == name
+      expect scores.int_at("applicants.{at}.score") == score
+      expect scores.text_at("applicants.{at}.band") == band
+    }
+
+    report = office().get("{round}/report")
+    expect report.int_at("teachers") == 3 and report.int_at("applicants") == 3
+    expect [0, 1, 2, 3].map(at => report.int_at("bands.{at}.applicants")) == [1, 1, 0, 1]
+    expect report.json_at("topics.0") == `{"topic":"Safety","possible":3,"average_score":55}`
+    expect report.json_at("topics.1") == `{"topic":"Conduct","possible":2,"average_score":83}`
+    expect report.int_at("needs_rewriting.size") == 1
+    expect report.int_at("needs_rewriting.0.number") == 3
+    expect office().get("{round}/key").body == office().get("{first}/key").body
+    expect results_of(first) == before
+  })
+}
+
+test "a round may close with nobody in it, and then refuses every change" with scenarios {
+  with_server(() => {
+    round = start_round(closed_first_exam().path)
+    late = invite(round, "Hal", "applicant")
+    closed = close(round)
+    expect closed.int_at("teachers") == 3 and closed.int_at("applicants") == 0
+    expect office().get("{round}/scores").int_at("applicants.size") == 0
+    for reply in [
+      late.hand_in("abc abc abc"),
+      office().delete(late.path),
+      send_invitation(round, "later", each("teacher", "applicant")),
+      close(round),
+    ] {
+      expect is_refused(reply, "closed")
+    }
   })
 }

@@ -68,7 +68,7 @@ fn report_on(state: State, exam_id: Str) -> Report {
   Report {
     title: exam.title,
     closed_at: closing.closed_at,
-    teachers: state.vault.count(exam_id, :teacher),
+    teachers: state.vault.count(exam.round_of else exam_id, :teacher),
     applicants: everyone.size,
     bands: score_report.band_counts(exam.bands, everyone),
     topics: topics_of(exam, closing.key).map(topic => score_report.topic_summary(topic, everyone)),

@@ -98,6 +98,9 @@ pub State is saved_state.Stored {
     kept_roles = tx.keeps_rule("an invitation is never edited", roles_are_fixed)
     proved require kept_roles
 
+    kept_panel = tx.keeps_rule("a round has no teachers", teachers_join_first_exams(before, after))
+    proved require kept_panel
+
     kept_names = tx.keeps_rule(
       "a new name reads differently from every other in its exam",
       new_names_are_unique(before, after),
@@ -160,6 +163,16 @@ fn new_rounds_repeat_their_first(before: State, after: State) -> Bool {
     first = before.exams.get(first_id) else return false
     first.round_of is none and before.closings.has(first_id) and round.is_same_test(first)
   })
+}
+
+fn teachers_join_first_exams(before: State, after: State) -> Bool {
+  after.participants.all_new_values(
+    before.participants,
+    it => (it.exam_id, it.role),
+    ((exam_id, role)) => {
+      role is :applicant or after.exams.read(exam_id, exam => exam.round_of is none) == true
+    },
+  )
 }
 
 fn new_names_are_unique(before: State, after: State) -> Bool {

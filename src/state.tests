@@ -219,3 +219,18 @@ test "a round repeats a first exam that's closed" {
 
   expect broken_rule(before, "office", state => state.exams.put("new", round)) == rule
 }
+
+fn invite_to_round(edit state: State, exam_id: Str, name: Str, role: Role = :applicant) {
+  id = "{name} in {exam_id}"
+  state.participants.put(id, Participant { ..person_named(id, role), exam_id, name })
+}
+
+test "a round has no teachers" {
+  before = with_rounds()
+  expect broken_rule(before, "office", state => invite_to_round(edit state, "round", "zed")) is none
+  expect broken_rule(
+    before,
+    "office",
+    state => invite_to_round(edit state, "round", "zed", :teacher),
+  ) == "a round has no teachers"
+}

@@ -49,9 +49,12 @@ pub spec fn has_right_key(state: State, exam_id: Str) -> Bool {
   panel = state.vault.panel(exam_id)
   state.exams.row(exam_id) is some(exam)
     and state.closings.row(exam_id) is some(closing)
-    and panel.size >= 3
-    and build_key(exam, panel) returns _
-    and closing.key == build_key(exam, panel)
+    and match exam.round_of {
+      some(first_id) => state.closings.row(first_id)?.key == closing.key
+      none => panel.size >= 3
+        and build_key(exam, panel) returns _
+        and closing.key == build_key(exam, panel)
+    }
 }
 
 // Each applicant who handed in has the marks that their own sheet earns under the saved key, and
