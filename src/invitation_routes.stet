@@ -28,8 +28,9 @@ fn invite(office: Office, request: Request, exam_id: Str, invitation: Invitation
     }
 
     (id, token) = (tx.new_id(), auth.new_token())
-    person = Participant { exam_id, role, name, token_hash: token.hash }
-    if state.participants.count_by(it => it.name, name_in_exam(person)) > 0 {
+    person = Participant { exam_id, role, name, token_hash: token.hash, round_of: exam.round_of }
+    if state.participants.count_by(it => it.name, name_in_exam(person)) > 0
+        or state.has_namesake(id, person) {
       fail error.conflict("Someone of that name is already invited.", code: "already_invited")
     }
 

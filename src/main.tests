@@ -1128,3 +1128,72 @@ test "a round may close with nobody in it, and then refuses every change" with s
     }
   })
 }
+
+test "a round refuses the first exam's teachers and sitters, but takes those who missed it"
+    with scenarios {
+  with_server(() => {
+    round = start_round(closed_first_exam().path)
+    for name in ["ann  lee", "Gus", "DEE"] {
+      expect is_already_invited(send_invitation(round, name, "applicant"))
+    }
+
+    expect invite(round, "Fay", "applicant").client.get("/paper").text_at("title") == "Autumn"
+
+    // Another series knows nothing of them.
+    other = start_round(closed_exam(panel, []))
+    for name in ["Ann Lee", "Dee", "Fay"] {
+      expect send_invitation(other, name, "applicant").status() == 201
+    }
+  })
+}
+
+test "a name in one round is refused in another, unless it's withdrawn or misses the closing"
+    with scenarios {
+  with_server(() => {
+    autumn = autumn_round(closed_first_exam().path)
+    winter = start_round(autumn, "Winter")
+    expect is_already_invited(send_invitation(winter, "Hal", "applicant"))
+
+    jo = invite(autumn, "Jo", "applicant")
+    expect is_already_invited(send_invitation(winter, "Jo", "applicant"))
+    expect jo.hand_in("cba cba cba").status() == 204 and office().delete(jo.path).status() == 204
+    _ = sit_as(winter, "Jo", "abc abc abc")
+
+    _ = invite(autumn, "Lou", "applicant")
+    expect close(autumn).status() == 200
+    expect is_already_invited(send_invitation(winter, "Fay", "applicant"))
+    expect send_invitation(winter, "Lou", "applicant").status() == 201
+  })
+}
+
+test "of one name that's sent to two rounds at once, only one is invited" with scenarios {
+  with_server(() => {
+    first = closed_first_exam().path
+    (rounds, names) = ([start_round(first), start_round(first)], ["Jo  Lee", "jo lee\u{200b}"])
+    statuses = simulate(only: [], () => {
+      tasks.map_index(2, at => send_invitation(rounds[at], names[at], "applicant").status())
+    })
+
+    expect statuses.sorted() == [201, 409] and rounds.sum(round => names_in(round).size) == 1
+  })
+}
+
+test "someone who hands in as their round closes is either scored or free to come again"
+    with scenarios {
+  with_server(() => {
+    first = closed_first_exam().path
+    (autumn, winter) = (start_round(first), start_round(first, "Winter"))
+    jo = invite(autumn, "Jo", "applicant")
+    statuses = simulate(only: [], () => tasks.map_index(3, at => match at {
+      0 => jo.hand_in("abc abc abc").status()
+      1 => close(autumn).status()
+      else => send_invitation(winter, "Jo", "applicant").status()
+    }))
+
+    expect statuses[1] == 200
+    expect (statuses[0], statuses[2]) is (204, 409) | (409, 201) | (409, 409)
+    scored = office().get("{autumn}/scores").int_at("applicants.size")
+    _ = send_invitation(winter, "Jo", "applicant")
+    expect (scored, names_in(winter).size) == if statuses[0] == 204 { (1, 0) } else { (0, 1) }
+  })
+}

@@ -8,11 +8,24 @@ pub table Role | max_per_exam: Int {
   applicant    | 5_000
 }
 
-pub data Participant { exam_id: Text, role: Role, name: Label, token_hash: [u8; 32] }
+pub data Participant {
+  exam_id: Text,
+  role: Role,
+  name: Label,
+  token_hash: [u8; 32],
+  round_of: Text? = none,  // the same as their exam's, so that an index can go by series
+}
+
+// A series goes by its first exam's id.
+pub fn Participant.series_id(self) -> Text { @round_of else @exam_id }
 
 // This leaves out the role, so nobody is invited to vote twice, or to both vote and apply.
 pub fn name_in_exam(person: Participant) -> (Text, Text) {
   (person.exam_id, reading_key(person.name))
+}
+
+pub fn name_in_series(person: Participant) -> (Text, Text) {
+  (person.series_id(), reading_key(person.name))
 }
 
 pub data ParticipantIndexes {
@@ -20,6 +33,7 @@ pub data ParticipantIndexes {
   role: store.Index<(Text, Text)>,  // by exam and role
   name: store.Index<(Text, Text)>,  // by exam and how the name reads
   token: store.Index<[u8; 32]>,
+  series_name: store.Index<(Text, Text)>,  // by series and how the name reads
 }
 
 pub ParticipantIndexes is store.Indexes<Text, Participant> {
@@ -31,5 +45,6 @@ pub ParticipantIndexes is store.Indexes<Text, Participant> {
     // Names that an older build saved may read the same, and a unique index wouldn't start on them.
     // `State.rules` keeps new ones unique.
     @name.add(name_in_exam(person))
+    @series_name.add(name_in_series(person))
   }
 }

@@ -4,7 +4,7 @@ import server/saved_state { Tx }
 import server/store
 import ./exam { Exam }
 import ./key { Key }
-import ./participant { Participant, ParticipantIndexes, name_in_exam }
+import ./participant { Participant, ParticipantIndexes, name_in_exam, name_in_series }
 import ./scoring { Marks }
 import ./validity { closes_rightly, is_valid }
 import ./vault { Vault }
@@ -62,6 +62,17 @@ pub fn State.invited_count(self, exam_id: Str, role: participant.Role) -> Int {
   @participants.count_by(it => it.role, (exam_id, role.name))
 }
 
+// Whether someone else in this person's series has a name that reads the same, and still holds it.
+pub fn State.has_namesake(self, id: Str, person: Participant) -> Bool {
+  namesakes = @participants.all_with_key(it => it.series_name, name_in_series(person)).to_list()
+  namesakes.any(((other_id, other)) => other_id != id and not @has_missed(other_id, other))
+}
+
+// Whether this is an applicant whose exam closed before they handed in.
+fn State.has_missed(self, id: Str, person: Participant) -> Bool {
+  person.role is :applicant and @closings.has(person.exam_id) and not @vault.has_sheet(id, person)
+}
+
 pub State is saved_state.Stored {
   // An invitation may be withdrawn while a request that used its token is still running.
   fn check_caller(self, user: saved_state.AppUser, _now: Moment) {
@@ -98,6 +109,12 @@ pub State is saved_state.Stored {
     kept_roles = tx.keeps_rule("an invitation is never edited", roles_are_fixed)
     proved require kept_roles
 
+    kept_series = tx.keeps_rule(
+      "an invitation is in its exam's series",
+      invitations_follow_exams(before, after),
+    )
+    proved require kept_series
+
     kept_panel = tx.keeps_rule("a round has no teachers", teachers_join_first_exams(before, after))
     proved require kept_panel
 
@@ -106,6 +123,12 @@ pub State is saved_state.Stored {
       new_names_are_unique(before, after),
     )
     proved require kept_names
+
+    kept_sittings = tx.keeps_rule(
+      "a round takes nobody who has taught, sat or may still sit in its series",
+      one_sitting_each(before, after),
+    )
+    proved require kept_sittings
 
     kept_visible = tx.keeps_rule("no new text is invisible", new_texts_are_visible(before, after))
     proved require kept_visible
@@ -165,14 +188,19 @@ fn new_rounds_repeat_their_first(before: State, after: State) -> Bool {
   })
 }
 
-fn teachers_join_first_exams(before: State, after: State) -> Bool {
+fn invitations_follow_exams(before: State, after: State) -> Bool {
   after.participants.all_new_values(
     before.participants,
-    it => (it.exam_id, it.role),
-    ((exam_id, role)) => {
-      role is :applicant or after.exams.read(exam_id, exam => exam.round_of is none) == true
-    },
+    it => (it.exam_id, it.round_of),
+    ((exam_id, round_of)) => after.exams.read(exam_id, exam => exam.round_of == round_of) == true,
   )
+}
+
+fn teachers_join_first_exams(before: State, after: State) -> Bool {
+  after.participants.all_changes(before.participants, (_, _, now) => {
+    person = now else return true
+    person.role is :applicant or person.round_of is none
+  })
 }
 
 fn new_names_are_unique(before: State, after: State) -> Bool {
@@ -181,6 +209,13 @@ fn new_names_are_unique(before: State, after: State) -> Bool {
     it => name_in_exam(it),
     name => after.participants.count_by(it => it.name, name) == 1,
   )
+}
+
+fn one_sitting_each(before: State, after: State) -> Bool {
+  after.participants.all_changes(before.participants, (id, _, now) => {
+    person = now else return true
+    person.round_of is none or not after.has_namesake(id, person)
+  })
 }
 
 fn new_texts_are_visible(before: State, after: State) -> Bool {

@@ -222,7 +222,12 @@ test "a round repeats a first exam that's closed" {
 
 fn invite_to_round(edit state: State, exam_id: Str, name: Str, role: Role = :applicant) {
   id = "{name} in {exam_id}"
-  state.participants.put(id, Participant { ..person_named(id, role), exam_id, name })
+  state.participants.put(id, Participant {
+    ..person_named(id, role),
+    exam_id,
+    name,
+    round_of: "exam",
+  })
 }
 
 test "a round has no teachers" {
@@ -233,4 +238,28 @@ test "a round has no teachers" {
     "office",
     state => invite_to_round(edit state, "round", "zed", :teacher),
   ) == "a round has no teachers"
+}
+
+test "an invitation is in its exam's series" {
+  (exam_id, round_of) = each(("round", none), ("round", some("other round")), ("missing", none))
+  person = Participant { ..person_named("zed", :applicant), exam_id, round_of }
+  expect broken_rule(with_rounds(), "office", state => state.participants.put("zed", person))
+    == "an invitation is in its exam's series"
+}
+
+test "a round takes nobody who has taught, sat or may still sit in its series" {
+  rule = "a round takes nobody who has taught, sat or may still sit in its series"
+  var before = with_rounds()
+  invite(edit before, "cy", :teacher)
+  invite_to_round(edit before, "other round", "dee")
+
+  expect broken_rule(before, "office", state => invite_to_round(edit state, "round", "BO")) is none
+  for name in ["ANN", "CY", "DEE"] {
+    expect broken_rule(before, "office", state => invite_to_round(edit state, "round", name))
+      == rule
+  }
+
+  expect broken_rule(before, "office", state => {
+    for round in ["round", "other round"] { invite_to_round(edit state, round, "bo") }
+  }) == rule
 }
