@@ -8,6 +8,8 @@ pub table Role | max_per_exam: Int {
   applicant    | 5_000
 }
 
+pub const max_applicants_per_series = 20_000
+
 pub data Participant {
   exam_id: Text,
   role: Role,
@@ -33,6 +35,7 @@ pub data ParticipantIndexes {
   role: store.Index<(Text, Text)>,  // by exam and role
   name: store.Index<(Text, Text)>,  // by exam and how the name reads
   token: store.Index<[u8; 32]>,
+  series_applicants: store.Index<Text>,
   series_name: store.Index<(Text, Text)>,  // by series and how the name reads
 }
 
@@ -41,6 +44,7 @@ pub ParticipantIndexes is store.Indexes<Text, Participant> {
     @exam.add(person.exam_id)
     @role.add((person.exam_id, person.role.name))
     @token.add_unique(person.token_hash)
+    if person.role is :applicant { @series_applicants.add(person.series_id()) }
 
     // Names that an older build saved may read the same, and a unique index wouldn't start on them.
     // `State.rules` keeps new ones unique.

@@ -4,7 +4,9 @@ import server/saved_state { Tx }
 import server/store
 import ./exam { Exam }
 import ./key { Key }
-import ./participant { Participant, ParticipantIndexes, name_in_exam, name_in_series }
+import ./participant {
+  Participant, ParticipantIndexes, max_applicants_per_series, name_in_exam, name_in_series,
+}
 import ./scoring { Marks }
 import ./validity { closes_rightly, is_valid }
 import ./vault { Vault }
@@ -266,9 +268,17 @@ fn scored_at_closing(before: State, after: State) -> Bool {
 }
 
 fn within_limits(before: State, after: State) -> Bool {
-  after.participants.all_new_values(
+  exam_has_room = after.participants.all_new_values(
     before.participants,
     it => (it.exam_id, it.role),
     ((exam_id, role)) => after.invited_count(exam_id, role) <= role.max_per_exam,
   )
+
+  series_has_room = after.participants.all_new_values(
+    before.participants,
+    it => it.series_id(),
+    id => after.participants.count_by(it => it.series_applicants, id) <= max_applicants_per_series,
+  )
+
+  exam_has_room and series_has_room
 }

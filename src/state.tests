@@ -263,3 +263,27 @@ test "a round takes nobody who has taught, sat or may still sit in its series" {
     for round in ["round", "other round"] { invite_to_round(edit state, round, "bo") }
   }) == rule
 }
+
+test "a round has room for 5,000 applicants, and a series for 20,000" {
+  set_time_limit(120s)
+  full = "The exam has no room for more people in that role."
+
+  // The first exam's two applicants count, though Bo missed it. Its teacher doesn't.
+  var before = with_rounds()
+  invite(edit before, "cy", :teacher)
+  for number in 0..19_997 {
+    round = "round {number / 5_000}"
+    if not before.exams.has(round) { before.exams.insert(round, sample_round()) }
+    invite_to_round(edit before, round, "{number}")
+  }
+
+  expect broken_rule(before, "office", state => invite_to_round(edit state, "round 0", "dee"))
+    == full
+  expect broken_rule(before, "office", state => invite_to_round(edit state, "round", "dee")) is none
+
+  invite_to_round(edit before, "round", "dee")
+  expect broken_rule(before, "office", state => invite_to_round(edit state, "round", "eli")) == full
+
+  before.participants.remove("dee in round")
+  expect broken_rule(before, "office", state => invite_to_round(edit state, "round", "eli")) is none
+}
