@@ -2,8 +2,8 @@
 import server/store
 
 // Returns each of this exam's rows, once, and no other.
-pub fn rows_of<V: Copy + Owned>(
-  rows: store.Table<(Text, Text), V>,
+pub fn rows_of<V: Copy + Owned, By: store.Indexes<(Text, Text), V>>(
+  rows: store.Table<(Text, Text), V, store.InMemory, By>,
   exam_id: Str,
 ) -> List<((Text, Text), V)> {
   spec wanted = rows.entries().filter(row => row.0.0 == exam_id)

@@ -6,6 +6,7 @@ import server/verbs { Verbs }
 import ./access { Office }
 import ./exam { Exam }
 import ./key { Key }
+import ./scoring { Marks }
 import ./state { Closing, State, database, min_teachers }
 import ./validity { has_right_key, has_right_marks, is_valid }
 
@@ -46,7 +47,7 @@ fn close_exam(edit state: State, exam_id: Str, now: Moment) {
   exam = state.open_exam(exam_id)
   key = key_for(state, exam_id, exam)
   for (id, marks) in state.vault.mark_applicants(exam_id, key) {
-    state.marks.insert((exam_id, id), marks)
+    state.marks.insert((exam_id, id), Marks { ..marks, round_of: exam.round_of })
   }
 
   state.closings.insert(exam_id, Closing { closed_at: now, key })

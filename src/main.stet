@@ -13,6 +13,7 @@ import ./closing
 import ./exam_routes
 import ./invitation_routes
 import ./result_routes
+import ./shortlist_routes
 import ./state { database }
 import ./vault { Vault }
 
@@ -27,6 +28,7 @@ fn add_routes(edit router: http.Router<Text>) {
   answer_routes.add_routes(edit router)
   closing.add_routes(edit router)
   result_routes.add_routes(edit router)
+  shortlist_routes.add_routes(edit router)
   router.health("/healthz", () => true)
 }
 

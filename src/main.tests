@@ -1197,3 +1197,105 @@ test "someone who hands in as their round closes is either scored or free to com
     expect (scored, names_in(winter).size) == if statuses[0] == 204 { (1, 0) } else { (0, 1) }
   })
 }
+
+// Returns each row of a page of the shortlist, as in "Dee 1" for Dee in first place.
+fn places_on(page: Reply) -> List<Text> {
+  List.filled_by(page.int_at("applicants.size"), at => {
+    "{page.text_at("applicants.{at}.name")} {page.int_at("applicants.{at}.place")}"
+  })
+}
+
+fn shortlist_of(exam: Str, query: Str = "") -> Reply { office().get("{exam}/shortlist{query}") }
+
+test "the shortlist is the office's, and has only closed exams and rounds" with scenarios {
+  with_server(() => {
+    FirstExam { path: first, dee, .. } = first_exam()
+    expect is_refused(shortlist_of(first), "not_closed")
+    expect shortlist_of("/exams/missing").status() == 404
+    expect close(first).status() == 200
+    expect dee.client.get("{first}/shortlist").status() == 403
+
+    (shortlist, scores) = (shortlist_of(first), office().get("{first}/scores"))
+    expect places_on(shortlist) == ["Dee 1", "Eli 2"] and shortlist.json_at("next") == "null"
+    for at, (score, band) in [(100, "strong"), (80, "good")] {
+      expect shortlist.int_at("applicants.{at}.score") == score
+      expect shortlist.int_at("applicants.{at}.possible") == 5
+      expect shortlist.text_at("applicants.{at}.band") == band
+      row = scores.json_at("applicants.{at}").trim_suffix("}")
+      expect shortlist.json_at("applicants.{at}")
+        == "{row},\"exam\":\"{id_in(first)}\",\"place\":{at + 1}}"
+    }
+
+    round = autumn_round(first)
+    _ = closed_exam(panel, panel)
+    for exam in [first, round] { expect shortlist_of(exam).body == shortlist.body }
+  })
+}
+
+// The first exam and the autumn round are closed. Jo and Kit have handed in to the winter round.
+data Series { first: Text, autumn: Text, winter: Text }
+
+fn series_in_winter() -> Series {
+  first = closed_first_exam().path
+  autumn = autumn_round(first)
+  winter = start_round(autumn, "Winter")
+  _ = sit_as(winter, "Jo", "abc abc abc")
+  _ = sit_as(winter, "Kit", "acb bac abc")
+  expect close(autumn).status() == 200
+  Series { first, autumn, winter }
+}
+
+test "a series has one shortlist, in which equal scores share a place" with scenarios {
+  with_server(() => {
+    Series { first, autumn, winter } = series_in_winter()
+    shortlist = shortlist_of(first)
+    expect places_on(shortlist) == ["Dee 1", "Ivy 1", "Eli 3", "Hal 3", "Fay 5"]
+    for at, exam in [first, autumn, first, autumn, autumn] {
+      expect shortlist.text_at("applicants.{at}.exam") == id_in(exam)
+    }
+
+    for round in [autumn, winter] { expect shortlist_of(round).body == shortlist.body }
+  })
+}
+
+test "equal scores go in the order of invitation, and not that of their rounds" with scenarios {
+  with_server(() => {
+    first = closed_exam(panel, [])
+    rounds = [start_round(first), start_round(first)]
+    for (at, name) in [(1, "Zed"), (0, "Yan"), (1, "Xia")] {
+      _ = sit_as(rounds[at], name, "abc abc abc")
+    }
+
+    for round in rounds { expect close(round).status() == 200 }
+    expect places_on(shortlist_of(first)) == ["Zed 1", "Yan 1", "Xia 1"]
+  })
+}
+
+test "a round that closes between two pages of the shortlist repeats and skips nobody"
+    with scenarios {
+  with_server(() => {
+    Series { first, winter, .. } = series_in_winter()
+    page = shortlist_of(first, "?limit=3")
+    expect places_on(page) == ["Dee 1", "Ivy 1", "Eli 3"]
+    expect close(winter).status() == 200
+    rest = shortlist_of(each(first, winter), "?limit=3&from={page.text_at("next")}")
+    expect places_on(rest) == ["Hal 4", "Kit 6", "Fay 7"] and rest.json_at("next") == "null"
+
+    power_loss()
+    start([])
+    whole = shortlist_of(first)
+    expect places_on(whole) == ["Dee 1", "Ivy 1", "Jo 1", "Eli 4", "Hal 4", "Kit 6", "Fay 7"]
+    expect whole.int_at("applicants.5.score") == 60
+    expect whole.text_at("applicants.5.band") == "borderline"
+
+    empty = close(start_round(first))
+    expect empty.int_at("teachers") == 3 and empty.int_at("applicants") == 0
+    expect shortlist_of(first).body == whole.body
+  })
+}
+
+test "an exam with no points to earn has an empty shortlist" with scenarios {
+  with_server(() => {
+    expect shortlist_of(exam_without_points()).body == `{"applicants":[],"next":null}`
+  })
+}

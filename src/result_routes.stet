@@ -84,7 +84,7 @@ fn list_scores(_: Office, request: Request, exam_id: Str, query: PageQuery) -> S
 }
 
 // Whether the row has the name, marks and band of the applicant whose id it has.
-spec fn is_own_row(
+pub spec fn is_own_row(
   shown: ApplicantResult,
   state: State,
   exam_id: Str,
@@ -118,7 +118,7 @@ fn score_page(state: State, exam_id: Str, query: PageQuery) -> ScorePage {
   ScorePage { applicants: page.items, next: page.next }
 }
 
-fn score_row(
+pub fn score_row(
   state: State,
   exam_id: Str,
   id: Str,

@@ -34,8 +34,11 @@ fn points_for(finding: Finding, ranking: Ranking) -> Size {
 
 pub fn possible_points(key: Key) -> Size { key.sum(finding => finding.counted().size) }
 
-// `points` has the points that were earned on each situation.
-pub data Marks { points: List<Size>, score: Score? }
+pub data Marks {
+  points: List<Size>,  // earned on each situation
+  score: Score?,
+  round_of: Text? = none,  // the same as their exam's, so that an index can go by series
+}
 
 // Whether these are the marks that this sheet earns: a point for each counted comparison that it
 // follows, and their percentage of all the points, rounded down.
@@ -57,7 +60,7 @@ pub fn mark(key: Key, sheet: Sheet) -> Marks {
   var points = List<Size>()
   for at, finding in key { points.push(points_for(finding, sheet[at])) }
 
-  Marks { score: score_of(points.sum(), possible_points(key)), points }
+  Marks { score: score_of(points.sum(), possible_points(key)), points, round_of: none }
 }
 
 // Nobody loses a point where the teachers didn't clearly agree: if two applicants differ only on

@@ -7,7 +7,7 @@ import ./key { Key }
 import ./participant {
   Participant, ParticipantIndexes, max_applicants_per_series, name_in_exam, name_in_series,
 }
-import ./scoring { Marks }
+import ./standings { MarksTable }
 import ./validity { closes_rightly, is_valid }
 import ./vault { Vault }
 import ./wording { is_visible }
@@ -22,8 +22,8 @@ pub type State {
   pub participants: store.Table<Text, Participant, store.InMemory, ParticipantIndexes> =
     store.Table(),
   pub vault: Vault = Vault(),
-  pub closings: store.Table<Text, Closing> = store.Table(),     // by exam
-  pub marks: store.Table<(Text, Text), Marks> = store.Table(),  // by exam and applicant
+  pub closings: store.Table<Text, Closing> = store.Table(),  // by exam
+  pub marks: MarksTable = store.Table(),
 }
 
 pub State is store.Tables

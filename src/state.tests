@@ -5,6 +5,7 @@ import ./bands { Band }
 import ./exam { Situation }
 import ./participant { Role }
 import ./samples { rankings_in }
+import ./scoring { Marks }
 
 // Returns the name of the rule that refuses this edit, if any does.
 fn broken_rule(before: State, user_id: Str, make_edit: fn(edit State)) -> Text? {

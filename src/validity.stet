@@ -58,13 +58,17 @@ pub spec fn has_right_key(state: State, exam_id: Str) -> Bool {
 }
 
 // Each applicant who handed in has the marks that their own sheet earns under the saved key, and
-// nobody else has any.
+// nobody else has any. They're filed under the exam's series.
 pub spec fn has_right_marks(state: State, exam_id: Str) -> Bool {
-  state.closings.row(exam_id) is some(closing) and every id: Text {
-    marks = state.marks.row((exam_id, id))
-    match state.vault.sheet_of(exam_id, id, :applicant) {
-      some(sheet) => marks is some(saved) and is_marked(saved, closing.key, sheet)
-      none => marks is none
+  state.exams.row(exam_id) is some(exam)
+    and state.closings.row(exam_id) is some(closing)
+    and every id: Text {
+      marks = state.marks.row((exam_id, id))
+      match state.vault.sheet_of(exam_id, id, :applicant) {
+        some(sheet) => marks is some(saved)
+          and is_marked(saved, closing.key, sheet)
+          and saved.round_of == exam.round_of
+        none => marks is none
+      }
     }
-  }
 }
