@@ -1299,3 +1299,40 @@ test "an exam with no points to earn has an empty shortlist" with scenarios {
     expect shortlist_of(exam_without_points()).body == `{"applicants":[],"next":null}`
   })
 }
+
+test "the shortlist can be cut at a band, which keeps those above it too" with scenarios {
+  with_server(() => {
+    Series { first, autumn, winter } = series_in_winter()
+    exam = each(first, autumn, winter)
+    for band in ["GOOD", "%20good%20", "borderline"] {
+      expect places_on(shortlist_of(exam, "?band={band}")) == ["Dee 1", "Ivy 1", "Eli 3", "Hal 3"]
+    }
+
+    expect shortlist_of(exam, "?band=low").body == shortlist_of(exam).body
+    strong = shortlist_of(exam, "?band=strong&limit=2")
+    expect places_on(strong) == ["Dee 1", "Ivy 1"] and strong.json_at("next") == "null"
+    next = shortlist_of(exam, "?band=good&limit=3").text_at("next")
+    expect places_on(shortlist_of(exam, "?band=good&from={next}")) == ["Hal 3"]
+
+    for band in ["great", "good%E2%80%8B", ""] {
+      reply = shortlist_of(exam, "?band={band}")
+      expect reply.status() == 400 and reply.text_at("field") == "band"
+    }
+  })
+}
+
+test "a score that's just at a band's min_score makes that band's shortlist" with scenarios {
+  with_server(() => {
+    (min_score, listed) = each((80, 1), (81, 0))
+    body = exam_with_bands(pass_or_fail.replace("66", "{min_score}"))
+    exam = closed_exam(panel, ["bac abc abc"], body)
+    expect shortlist_of(exam, "?band=pass").int_at("applicants.size") == listed
+  })
+}
+
+test "an unknown band isn't looked at until the first exam is closed" with scenarios {
+  with_server(() => {
+    expect is_refused(shortlist_of(create_exam(), "?band=great"), "not_closed")
+    expect shortlist_of(exam_without_points(), "?band=great").text_at("field") == "band"
+  })
+}

@@ -1,9 +1,12 @@
 // The office's route for finding whom to call, from every closed exam and round of a series.
+import error
 import format { Flat }
 import json { Json }
 import server/http { Request }
 import server/verbs { Verbs }
 import ./access { Office }
+import ./bands { Bands, Score }
+import ./label { label_key }
 import ./paging { PageQuery }
 import ./result_routes { score_row }
 import ./score_report { ApplicantResult }
@@ -20,15 +23,29 @@ data Candidate is Json { row: Flat<ApplicantResult>, exam: Text, place: Int }
 data ShortlistPage { applicants: List<Candidate>, next: Text? }
 ShortlistPage is Json { writes_null = true }
 
-fn show_shortlist(_: Office, request: Request, exam_id: Str, query: PageQuery) -> ShortlistPage {
-  database.read(request, state => shortlist_page(state, state.first_exam_id(exam_id), query))
+// An empty `?band=` is an unknown band, so that a slip doesn't put everyone on the list.
+data BandQuery { band: Text? }
+BandQuery is http.Query { null_is_none = false }
+
+fn show_shortlist(
+  _: Office,
+  request: Request,
+  exam_id: Str,
+  filter: BandQuery,
+  query: PageQuery,
+) -> ShortlistPage {
+  database.read(
+    request,
+    state => shortlist_page(state, state.first_exam_id(exam_id), filter.band, query),
+  )
 }
 
-fn shortlist_page(state: State, first_id: Str, query: PageQuery) -> ShortlistPage {
+fn shortlist_page(state: State, first_id: Str, band: Text?, query: PageQuery) -> ShortlistPage {
   // Every round has the first exam's situations, bands and key.
   (first, closing) = state.closed_exam(first_id)
   topics = topics_of(first, closing.key)
-  standings = state.marks.all_by(it => it.standing).under(first_id)
+  lowest = if band is some(name) { min_score_of(first.bands, name) } else { 0 }
+  standings = state.marks.all_by(it => it.standing).under(first_id).through((first_id, -lowest))
   page = standings.page(query.from, query.limit, ((exam_id, id), _) => {
     row = score_row(state, exam_id, id, first.bands, closing.key, topics)
       else panic("the index has only saved marks")
@@ -37,4 +54,10 @@ fn shortlist_page(state: State, first_id: Str, query: PageQuery) -> ShortlistPag
   })
 
   ShortlistPage { applicants: page.items, next: page.next }
+}
+
+fn min_score_of(bands: Bands, name: Str) -> Score {
+  wanted = label_key(name)
+  bands.first_where(band => label_key(band.name) == wanted)?.min_score
+    else fail error.with_field(error.bad_request("must be one of the exam's bands"), "band")
 }
