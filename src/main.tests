@@ -884,9 +884,11 @@ const old_data = embed "../test/old_data/"
 const old_open_exam = "/exams/0664a2a5fb209002eaf57edec2642a01"
 const old_closed_exam = "/exams/0664a2a5fb5f1091078d4352dd310fa0"
 
-fn with_old_data(scene: fn()) {
-  paths = old_data.map(((name, _)) => "data/{name}")
-  files = List.filled_by(old_data.size, at => (paths[at][..], old_data[at].1[..]))
+fn with_old_data(scene: fn()) { with_data(old_data, scene) }
+
+fn with_data(folder: [(Str, [u8])], scene: fn()) {
+  paths = folder.map(((name, _)) => "data/{name}")
+  files = List.filled_by(folder.size, at => (paths[at][..], folder[at].1[..]))
   scenarios.run(main, settings: ["OFFICE_TOKENS=office:{office_token}"], files: files, scene)
 }
 
@@ -1334,5 +1336,57 @@ test "an unknown band isn't looked at until the first exam is closed" with scena
   with_server(() => {
     expect is_refused(shortlist_of(create_exam(), "?band=great"), "not_closed")
     expect shortlist_of(exam_without_points(), "?band=great").text_at("field") == "band"
+  })
+}
+
+// Another folder from the build of commit 32a4f7a. Each exam has one situation of three responses,
+// which its three teachers and Eli ranked abc. The last two have only the fault in their names.
+const old_first_exams = embed "../test/old_first_exams/"
+const old_sound_exam = "/exams/0664a305eb08803804fdb144a29a7456"
+const old_doubled_exam = "/exams/0664a305eb664046ae66e95ab3a6ce99"
+const old_untitled_exam = "/exams/0664a305eba0d8986e0757a3ab8b569d"
+
+test "a closed exam that an older build saved has rounds and a shortlist" with scenarios {
+  with_data(old_first_exams, () => {
+    first = old_sound_exam
+    before = results_of(first)
+    expect places_on(shortlist_of(first)) == ["Eli 1", "Dee  Roy 2"]
+
+    // Dee was invited under two spellings, and handed in only under the second.
+    expect names_in(first)[3..] == ["Dee Roy", "Dee  Roy", "\u{200b}", "Fay", "Eli"]
+    round = start_round(first)
+    for name in ["Dee Roy", "Ann Lee", "Eli"] {
+      expect is_already_invited(send_invitation(round, name, "applicant"))
+    }
+
+    _ = sit_as(round, "Fay", "acb")
+    expect close(round).int_at("teachers") == 3
+    power_loss()
+    start([])
+    expect places_on(shortlist_of(round)) == ["Eli 1", "Dee  Roy 2", "Fay 2"]
+    expect results_of(first) == before
+  })
+}
+
+test "an old exam whose texts would now be refused has a shortlist, but no rounds" with scenarios {
+  with_data(old_first_exams, () => {
+    expect is_refused(send_round(old_doubled_exam), "not_closed")
+    expect close(old_doubled_exam).status() == 200
+    for exam in [old_doubled_exam, old_untitled_exam] {
+      expect is_refused(send_round(exam), "not_reusable")
+      expect places_on(shortlist_of(exam)) == ["Eli 1"]
+    }
+  })
+}
+
+test "an old exam's bands can be asked for, even if they're invisible or read the same"
+    with scenarios {
+  with_old_data(() => {
+    expect is_refused(send_round(old_closed_exam), "not_reusable")
+    listed = ["pass", "pass%E2%80%8B", "%E2%80%8B"].map(band => {
+      shortlist_of(old_closed_exam, "?band={band}").int_at("applicants.size")
+    })
+
+    expect listed == [0, 1, 2]
   })
 }

@@ -1,0 +1,2 @@
+
+2377319308 7861 38 2 2338
