@@ -763,9 +763,15 @@ test "the log is the same whatever anyone ranked or scored" with scenarios {
 
 // Has Ann hand in one of two sheets. two_worlds then finds every route, and has the office and the
 // other participants try them, for a reply or a refusal that tells which it was.
-fn hand_in_secretly(edit worlds: Worlds, exam: Str, role: Str, sheets: (Str, Str)) -> Person {
+fn hand_in_secretly(
+  edit worlds: Worlds,
+  exam: Str,
+  role: Str,
+  sheets: (Str, Str),
+  bos_role: Str = "teacher",
+) -> Person {
   (ann, bo, cy) =
-    (invite(exam, "ann", role), invite(exam, "bo", "teacher"), invite(exam, "cy", "applicant"))
+    (invite(exam, "ann", role), invite(exam, "bo", bos_role), invite(exam, "cy", "applicant"))
 
   // The office has seen Ann's token, and may know her client's idempotency key. So outsiders send
   // those too.
@@ -805,6 +811,7 @@ test "while an exam is open, no reply or refusal depends on what someone ranked"
     sit(exam, "applicant", ["bac abc cab"])
     _ = hand_in_secretly(edit worlds, exam, role, opposite_sheets)
     if teachers < 3 { expect close(exam).status() == 409 }
+    expect send_round(exam).status() == 409
   }, except)
 }
 
@@ -821,6 +828,7 @@ test "after closing, a sheet shows only through the key and the points" with sce
     ann = hand_in_secretly(edit worlds, exam, role, sheets)
     expect close(exam).status() == 200
     expect office().delete(ann.path).status() == 409
+    expect close(start_round(exam)).status() == 200
   })
 }
 
@@ -852,7 +860,8 @@ fn set_up_customer(name: Str) -> Customer {
   body = exam_with_bands(pass_or_fail)
     .replace("Spring", name)
     .replace(`"title"`, `"agreement_percent":66,"title"`)
-  _ = closed_exam(panel[..3], panel[..1], body)
+  round = start_round(closed_exam(panel[..3], panel[..1], body), "{name} round")
+  latecomer = sit_as(round, "{name} latecomer", "cab abc abc")
   exam = create_exam(body)
   sit(exam, "teacher", panel[..3])
   (teacher, applicant) =
@@ -862,7 +871,7 @@ fn set_up_customer(name: Str) -> Customer {
   undecided = invite(exam, "{name} undecided", "applicant")
   spare = invite(exam, "{name} spare", "teacher")
   Customer {
-    people: [teacher.client, applicant.client, undecided.client],
+    people: [teacher.client, applicant.client, undecided.client, latecomer.client],
     staff: [office()],
     staff_only: ["/exams/*"],
     leavers: [(spare.client, office().new_request("DELETE", spare.path, ""))],
@@ -1523,5 +1532,48 @@ test "the model's series reach every refusal, a second invitation, and a second 
     expect all_drawn.any(it => it.refusals.size == 3)
     expect all_drawn.any(it => has_repeat(it.model.invited))
     expect all_drawn.any(it => it.model.shortlist(0).size > 6)
+  })
+}
+
+test "a round's sheet doesn't show while it's open, though its key exists" with scenarios {
+  set_time_limit(5m)
+  two_worlds.run(
+    with_server,
+    worlds => {
+      first = closed_exam(panel[..3], ["bac abc cab"])
+      _ = hand_in_secretly(
+        edit worlds,
+        start_round(first),
+        "applicant",
+        opposite_sheets,
+        "applicant",
+      )
+      expect close(start_round(first, "Winter")).status() == 200
+    },
+    except: ["POST /exams/:exam_id/close"],
+  )
+}
+
+test "whatever fails, a round's scores reach the shortlist all at once or not at all"
+    with scenarios {
+  set_time_limit(120s)
+  with_server(() => {
+    first = closed_first_exam().path
+    (before, round) = (results_of(first), autumn_round(first))
+    (closed, started) = simulate(() => (close(round), send_round(round, "Winter")))
+
+    if office().get(round).json_at("is_open") == "true" {
+      expect closed.end is not :status(200)
+      expect places_on(shortlist_of(first)) == ["Dee 1", "Eli 2"]
+      expect close(round).status() == 200
+    }
+
+    power_loss()
+    start([])
+    expect places_on(shortlist_of(first)) == ["Dee 1", "Ivy 1", "Eli 3", "Hal 3", "Fay 5"]
+    expect results_of(first) == before
+    if started.end is :status(201) {
+      expect office().get("/exams").text_at("exams.2.round_of") == id_in(first)
+    }
   })
 }

@@ -1,4 +1,5 @@
-// Takes the largest exam that the limits allow through the built server, from creation to results.
+// Takes the largest exam that the limits allow through the built server, from creation to results,
+// and then fills its series with rounds.
 // The runner supplies PROGRAM, PORT and URL, and an empty folder.
 import error
 import exec
@@ -10,6 +11,7 @@ import web
 const office_token: Literal = "the-hiring-office-test-token"
 const teacher_count = 200
 const applicant_count = 5_000
+const round_count = 3
 const situation_count = 100
 const letters: List<Text> = ["a", "b", "c", "d", "e", "f", "g", "h"]
 
@@ -23,6 +25,8 @@ data Counted is Json { applicants: Int }
 data Report is Json { bands: List<Counted>, topics: List<json.RawJson> }
 data Listed is Json { situations: List<json.RawJson> }
 data Scored is Json { name: Text, score: Int }
+data Placed is Json { id: Text, name: Text, score: Int, place: Int }
+data Shortlist is Json { applicants: List<Placed>, next: Text? }
 data Scores is Json { applicants: List<Scored>, next: Text? }
 
 fn check(is_true: Bool, what: Str) {
@@ -88,6 +92,54 @@ fn check_scores(office: web.Client, exam: Str) {
   check(seen == applicant_count, "the number of scores")
 }
 
+fn start_round(office: web.Client, exam: Str) -> Text {
+  office.post_json<Created>(
+    "/exams/{exam}/rounds",
+    json.object().put("title", filler(200)).finish(),
+  ).id
+}
+
+fn hold_round(office: web.Client, url: Url, exam: Str, first_number: Int) {
+  round = start_round(office, exam)
+  _ = tasks.map_index(applicant_count, 16, at => {
+    n = first_number + at
+    sit(office, url, round, "{n}", "applicant", n % 101)
+  })
+
+  closed = office.post_json<Closed>("/exams/{round}/close", "\{}")
+  check(
+    closed == Closed { teachers: teacher_count, applicants: applicant_count },
+    "a round's turnout",
+  )
+}
+
+fn check_series_is_full(office: web.Client, exam: Str) {
+  path: Url = "/exams/{start_round(office, exam)}/participants"
+  request = web.Request { method: "POST", body: :json(`{"name":"One more","role":"applicant"}`) }
+  :response(reply) = office.send(path, request) else fail error.other("no response")
+  check(reply.status == 409 and reply.body.contains("no room"), "the series' limit")
+}
+
+fn check_shortlist(office: web.Client, exam: Str) {
+  var from = "", rows = List<Placed>()
+  loop {
+    page = office.get_json<Shortlist>("/exams/{exam}/shortlist?limit=200&from={from}")
+    rows.extend(page.applicants)
+    from = page.next else break
+  }
+
+  check(rows.size == (1 + round_count) * applicant_count, "the shortlist's length")
+  var place = 1
+  for at, row in rows {
+    if rows.get(at - 1) is some(above) {
+      check((-above.score, above.id[..]) < (-row.score, row.id[..]), "the shortlist's order")
+      if row.score < above.score { place = at + 1 }
+    }
+
+    check(row.name.to_int().map(n => n % 101) == row.score and row.place == place, "a place")
+  }
+}
+
 fn main() {
   url = settings.url("URL") else panic("URL isn't set")
   office = client_for(office_token, url)
@@ -105,6 +157,8 @@ fn main() {
   Log.line("closing took {Clock.monotonic() - began}")
   check(closed == Closed { teachers: teacher_count, applicants: applicant_count }, "the turnout")
 
+  for round in 1..=round_count { hold_round(office, url, exam, round * applicant_count) }
+
   // The results are really on the disk.
   _ = exec.stop(server, :kill, 0s)
   server = start()
@@ -114,5 +168,7 @@ fn main() {
   check(office.get_json<Listed>("/exams/{exam}").situations.size == situation_count, "the exam")
   check(office.get_json<Listed>("/exams/{exam}/key").situations.size == situation_count, "the key")
   check_scores(office, exam)
+  check_shortlist(office, exam)
+  check_series_is_full(office, exam)
   check(exec.stop(server, :term, 10s) is :exited(0), "how the server stopped")
 }
