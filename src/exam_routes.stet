@@ -67,6 +67,18 @@ fn start_round(office: Office, request: Request, exam_id: Str, new: NewRound) ->
 }
 
 fn new_round(state: State, exam_id: Str, title: NewLabel) -> Exam {
+  // A round is refused for just these reasons.
+  claim succeeds
+    == (state.exams.row(exam_id) is some(asked)
+      and state.exams.row(asked.round_of else exam_id) is some(exam)
+      and state.closings.row(asked.round_of else exam_id) is some(closed)
+      and closed.key.sum(finding => finding.counted().size) > 0
+      and exam.has_visible_texts()
+      and exam.has_distinct_responses())
+  claim if succeeds {
+    result.has_visible_texts() and result.has_distinct_responses()
+  }
+
   first_id = state.first_exam_id(exam_id)
   (first, closing) = state.closed_exam(first_id)
   if possible_points(closing.key) == 0 {

@@ -6,13 +6,14 @@ import server/http { Request }
 import server/verbs { Verbs }
 import ./access { Office }
 import ./bands { Bands, Score }
+import ./key { Key }
 import ./label { label_key }
 import ./paging { PageQuery }
-import ./result_routes { score_row }
+import ./result_routes { is_own_row, score_row }
 import ./score_report { ApplicantResult }
 import ./standings { place_of }
 import ./state { State, database }
-import ./topics { topics_of }
+import ./topics { Topic, topics_of }
 
 pub fn add_routes(edit router: http.Router<Text>) {
   router.read("GET /exams/:exam_id/shortlist", show_shortlist)
@@ -41,19 +42,44 @@ fn show_shortlist(
 }
 
 fn shortlist_page(state: State, first_id: Str, band: Text?, query: PageQuery) -> ShortlistPage {
+  claim if fails and band is none { not state.is_closed(first_id) }
+
+  // Which rows are on a page, and their places, are only tested.
+  claim if succeeds and state.closed_exam(first_id) returns (first, closing) {
+    topics = topics_of(first, closing.key)
+    every shown in result.applicants {
+      is_own_row(shown.row.value, state, shown.exam, first.bands, closing.key, topics)
+    }
+  }
+
   // Every round has the first exam's situations, bands and key.
   (first, closing) = state.closed_exam(first_id)
   topics = topics_of(first, closing.key)
   lowest = if band is some(name) { min_score_of(first.bands, name) } else { 0 }
   standings = state.marks.all_by(it => it.standing).under(first_id).through((first_id, -lowest))
   page = standings.page(query.from, query.limit, ((exam_id, id), _) => {
-    row = score_row(state, exam_id, id, first.bands, closing.key, topics)
-      else panic("the index has only saved marks")
-    score = row.score else panic("the index has only marks with a score")
-    Candidate { row: Flat(row), exam: exam_id, place: place_of(state.marks, first_id, score) }
+    candidate(state, first_id, exam_id, id, first.bands, closing.key, topics)
   })
 
   ShortlistPage { applicants: page.items, next: page.next }
+}
+
+fn candidate(
+  state: State,
+  first_id: Str,
+  exam_id: Str,
+  id: Str,
+  bands: Bands,
+  key: Key,
+  topics: [Topic],
+) -> Candidate? {
+  claim if result is some(shown) {
+    is_own_row(shown.row.value, state, shown.exam, bands, key, topics)
+  }
+
+  row = try score_row(state, exam_id, id, bands, key, topics)
+  score = row.score else panic("the index has only marks with a score")
+  Candidate { row: Flat(row), exam: exam_id, place: place_of(state.marks, first_id, score) }
 }
 
 fn min_score_of(bands: Bands, name: Str) -> Score {

@@ -66,6 +66,16 @@ pub fn State.invited_count(self, exam_id: Str, role: participant.Role) -> Int {
 
 // Whether someone else in this person's series has a name that reads the same, and still holds it.
 pub fn State.has_namesake(self, id: Str, person: Participant) -> Bool {
+  claim if not result {
+    every other_id: Text {
+      if other_id != id
+          and @participants.row(other_id) is some(other)
+          and name_in_series(other) == name_in_series(person) {
+        @has_missed(other_id, other)
+      }
+    }
+  }
+
   namesakes = @participants.all_with_key(it => it.series_name, name_in_series(person)).to_list()
   namesakes.any(((other_id, other)) => other_id != id and not @has_missed(other_id, other))
 }
@@ -99,11 +109,9 @@ pub State is saved_state.Stored {
     )
     proved require kept_distinct
 
-    kept_rounds = tx.keeps_rule(
-      "a round repeats a first exam that's closed",
-      new_rounds_repeat_their_first(before, after),
-    )
-    proved require kept_rounds
+    // Its proof needs a valid state, so it's at the end.
+    rounds_repeat = new_rounds_repeat_their_first(before, after)
+    tx.guard_rule("a round repeats a first exam that's closed", rounds_repeat)
 
     // Otherwise an applicant could be made a teacher after handing in.
     roles_are_fixed =
@@ -175,6 +183,7 @@ pub State is saved_state.Stored {
     )
 
     if not tx.skips_proof {
+      proved require if is_valid(before) { rounds_repeat }
       proved require if is_valid(before) { is_valid(after) }
       proved require if is_valid(before) { closes_rightly(before, after) }
     }
