@@ -66,6 +66,15 @@ pub fn State.invited_count(self, exam_id: Str, role: participant.Role) -> Int {
 
 // Whether someone else in this person's series has a name that reads the same, and still holds it.
 pub fn State.has_namesake(self, id: Str, person: Participant) -> Bool {
+  claim if result {
+    any other_id: Text {
+      other_id != id
+        and @participants.row(other_id) is some(other)
+        and name_in_series(other) == name_in_series(person)
+        and not @has_missed(other_id, other)
+    }
+  }
+
   claim if not result {
     every other_id: Text {
       if other_id != id

@@ -11,6 +11,7 @@ pub spec fn is_valid(state: State) -> Bool {
   sheets_have_owners(state)
     and only_closed_exams_have_marks(state)
     and only_exams_are_closed(state)
+    and closed_exams_have_right_marks(state)
     and rounds_repeat_their_first(state)
     and invitations_follow_exams(state)
     and names_are_held_once(state)
@@ -44,6 +45,12 @@ spec fn only_closed_exams_have_marks(state: State) -> Bool {
 spec fn only_exams_are_closed(state: State) -> Bool {
   every exam_id: Text {
     state.closings.row(exam_id) is none or state.exams.row(exam_id) is not none
+  }
+}
+
+spec fn closed_exams_have_right_marks(state: State) -> Bool {
+  every exam_id: Text {
+    state.closings.row(exam_id) is none or has_right_marks(state, exam_id)
   }
 }
 
@@ -159,7 +166,7 @@ pub proof fn no_round_gives_a_second_sitting(
 // points, score and band.
 pub proof fn every_round_scores_alike(state: State, exam_ids: (Text, Text), ids: (Text, Text)) {
   require is_valid(state) and are_in_one_series(state, exam_ids.0, exam_ids.1)
-  require has_right_marks(state, exam_ids.0) and has_right_marks(state, exam_ids.1)
+  require state.is_closed(exam_ids.0) and state.is_closed(exam_ids.1)
   require state.vault.sheet_of(exam_ids.0, ids.0, :applicant) is some(sheet)
     and state.vault.sheet_of(exam_ids.1, ids.1, :applicant) == some(sheet)
 
