@@ -20,10 +20,12 @@ pub fn rows_of<V: Copy + Owned, By: store.Indexes<(Text, Text), V>>(
       row.0.0 == exam_id and identical(rows.row(row.0), some(row.1))
     }
 
+    // Each list's rows are the table's, under this exam.
     prove every row in wanted {
       row.0.0 == exam_id and identical(rows.row(row.0), some(row.1))
     }
 
+    // So each list has the other's keys.
     prove every key in wanted_keys { keys.has(key) }
     prove every key in keys { wanted_keys.has(key) }
     same_members_sorted(keys, wanted_keys, (one, other) => one < other)
