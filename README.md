@@ -8,6 +8,8 @@ The hiring office writes an exam and invites teachers and applicants. Each of th
 2. A situation is dropped as **circular** if its clear comparisons go in a circle, or as **divided** if fewer than half of its pairs are clear. Those are the questions that need rewriting.
 3. An applicant earns a point for each remaining clear comparison that they made the same way. The **score** is their percentage of those points, rounded down, and their **band** is the highest whose `min_score` it reaches. With no points to earn, both are null.
 
+Later applicants sit **rounds** of a closed exam, which are scored by its key. One **shortlist** ranks them all.
+
 ## Running it
 
     stet build
@@ -15,7 +17,7 @@ The hiring office writes an exam and invites teachers and applicants. Each of th
 
 `OFFICE_TOKENS` has a `name:token` pair for each member of the office, with commas between them. `HOST` (127.0.0.1), `PORT` (8080) and `DATA` (the folder `data`) are optional, and `HOSTS` lists the names that a deployed server answers to. The files in `DATA` aren't encrypted, so whoever can read them can read the rankings.
 
-In another shell, this takes one exam from start to finish:
+In another shell, this takes one exam from start to finish, and then a round of it:
 
 ```sh
 office() { path=$1; shift; curl -s "127.0.0.1:8080$path" -H 'Authorization: Bearer [REDACTED]' "$@"; echo; }
@@ -39,6 +41,11 @@ sit Eli applicant '["b", "a", "c"]'  # 50
 office "/exams/$exam/close" -X POST
 office "/exams/$exam/scores"
 office "/exams/$exam/report"
+
+exam=$(office "/exams/$exam/rounds" --json '{"title": "Autumn"}' | field id)
+sit Fay applicant '["a", "b", "c"]'  # 100
+office "/exams/$exam/close" -X POST
+office "/exams/$exam/shortlist?band=good"  # Dee and Fay, both in place 1
 ```
 
 ## Routes
@@ -48,14 +55,16 @@ Every route but `GET /healthz` takes a bearer token. An error is `{"error": code
 | The office's | |
 |-|-|
 | `POST /exams` | Creates an exam from `title`, `situations` and, optionally, `agreement_percent` and `bands` |
-| `GET /exams`, `GET /exams/:exam` | Lists exams, or shows one with how many people have handed in |
+| `GET /exams`, `GET /exams/:exam` | Lists exams and rounds, or shows one with how many people have handed in. `round_of` is a round's first exam, or null |
+| `POST /exams/:exam/rounds` | Starts a round, from a `title` alone |
 | `POST /exams/:exam/participants` | Invites a `name` in the `role` of `teacher` or `applicant`. The reply has their `token`, which is shown only this once |
 | `GET /exams/:exam/participants` | Lists who is invited, and whether they've handed in |
 | `DELETE /exams/:exam/participants/:id` | Withdraws an invitation, and discards its rankings unread |
-| `POST /exams/:exam/close` | Makes the key and the scores, for good. At least 3 teachers must have handed in |
+| `POST /exams/:exam/close` | Makes the key and the scores, for good. At least 3 teachers must have handed in, unless it's a round |
 | `GET /exams/:exam/report` | How many applicants are in each band, each topic's average, and `needs_rewriting` |
 | `GET /exams/:exam/scores` | Each applicant's score, band and results by topic |
 | `GET /exams/:exam/key` | Each situation's `verdict`, `agreed` comparisons and `undecided` pairs |
+| `GET /exams/:exam/shortlist` | Everyone with a score in the series, highest first. `?band=` keeps that band and those above it |
 
 | A teacher's or an applicant's | |
 |-|-|
@@ -72,6 +81,18 @@ Two texts **read the same** if they differ only in case, in white space at eithe
 
 Exams and invitations that are already saved stay as they are, even those that would now be refused.
 
+## Rounds and the shortlist
+
+A first exam and its rounds are a **series**. Any of their ids starts a round or gives the shortlist, and both get 409 `not_closed` while the first exam is open. A round gets 409 `not_reusable` if the first exam has no points to earn, or has texts that a new exam would be refused for. Several rounds may be open at once.
+
+A round is an exam of its own, with the first exam's situations, `agreement_percent` and bands, and the other routes work on it. Closing it scores its applicants, if it has any, by the first exam's key. Its numbers of teachers are the first exam's, but its participants, scores, counts in bands and averages cover only its own applicants.
+
+- Inviting a teacher to a round gets 409 `panel_is_fixed`.
+- An applicant gets 409 `already_invited` if their name reads the same as that of one of the first exam's teachers, anyone who handed in anywhere in the series, or anyone in an open round of it. So someone who missed a closed exam or round may be invited again. Withdrawn people don't count.
+- A round takes 5,000 applicants, and a series 20,000 invitations of applicants.
+
+The shortlist's `applicants` come from the first exam and its closed rounds, and equal scores go in the order of invitation. Each is a row of scores, with the `exam` that they sat and their `place`, which is one more than the number of people in the series with a higher score. An unknown band gets 400 with the field `band`. If a round closes between two pages, nobody is repeated, and nobody who was there before is skipped.
+
 ## What's proved, and what isn't
 
 **Proved about the key and the scores:**
@@ -81,27 +102,31 @@ Exams and invitations that are already saved stay as they are, even those that w
 - In one exam, equal whole-number scores get the same band, and a higher score never gets a lower band.
 
 **Proved of every route that saves,** including any that's added:
-- A closing saves the key that's made from this exam's teachers who handed in, each counted once, and there are at least three. No applicant's rankings go into it, and nor do another exam's or a withdrawn teacher's.
-- In that same change, each applicant who handed in gets the points and score that their own sheet earns under that key, and nobody else gets any.
+- A first exam's closing saves the key that's made from this exam's teachers who handed in, each counted once, and there are at least three. No applicant's rankings go into it, and nor do another exam's or a withdrawn teacher's.
+- A round has the situations, agreement percent and bands of a first exam that's closed, and no teachers. Its closing saves that exam's key.
+- In the same change as either closing, each applicant who handed in gets the points and score that their own sheet earns under that key, and nobody else gets any.
+- The same rankings earn the same points and score anywhere in a series, and the same score gets the same band.
+- If someone has handed in to a round, no other sheet in its series is under a name that reads the same.
 - A saved sheet ranks every response of every situation, and belongs to someone who is invited to that exam in that role.
-- No route edits an exam or a sheet of rankings, or changes a closed exam's people, rankings, key or scores.
-- No situation of a new exam has two responses that read the same, and nobody is newly invited under a name that reads the same as another in that exam. No new text is blank. Which texts read the same, and which are blank, is only tested.
+- No route edits an exam or a sheet of rankings, or changes a closed exam's or round's people, rankings, key or scores.
+- No situation of a new exam or round has two responses that read the same, and nobody is newly invited under a name that reads the same as another in that exam. No new text is blank. Which texts read the same, and which are blank, is only tested.
 
 These start from an empty data folder that only this program writes, and take the store library's word for what its tables do.
 
 **Proved of today's routes:**
 - Teachers and applicants are shown the same situations and responses, in the order and with the letters by which they're scored.
-- A participant's first complete sheet for an open exam is accepted, and saved as it was read. An open exam with three teachers' sheets isn't refused a closing.
-- Each row of scores has its own applicant's name, saved score, band and points by topic.
+- A participant's first complete sheet for an open exam is accepted, and saved as it was read. An open exam with three teachers' sheets isn't refused a closing, and nor is an open round.
+- A round is started whenever its first exam is closed, has points to earn and has sound texts, and never otherwise.
+- Each row of scores has its own applicant's name, saved score, band and points by topic. So does each row of the shortlist, for the exam that it names. Who is on the shortlist, their order and their places are only tested.
 - A topic has just the situations that name it. The topics' averages and the counts in each band come from all of this exam's saved scores, and no others.
 - The list for rewriting has just the dropped situations, in order. Each situation there and in the key is shown with its saved verdict and comparisons, and its undecided pairs.
 
 These are about the function that each route calls, when it returns. Reading the request, signing in, writing the JSON and finishing within the server's limits are only tested.
 
-**The seal.** Other modules can't read a sheet out of src/vault.stet. A route can ask it only who has handed in and how many, and it's proved that swapping a sheet for any other changes neither answer. The compiler lets only the closing route work out a key or scores, and only the store's rules look at a change to a sheet. That no whole reply, refusal or line of the log tells more is only tested. Every route is tried in two worlds that differ in one teacher's or applicant's sheet, even with that person's token and idempotency key: while the exam is open, after closing, and after a withdrawal. Nothing checks how long a reply takes.
+**The seal.** Other modules can't read a sheet out of src/vault.stet. A route can ask it only who has handed in and how many, and it's proved that swapping a sheet for any other changes neither answer. The compiler lets only the closing route work out a key or scores, and only the store's rules look at a change to a sheet. That no whole reply, refusal or line of the log tells more is only tested. Every route is tried in two worlds that differ in one teacher's or applicant's sheet, even with that person's token and idempotency key: while the exam or a round is open, after closing, and after a withdrawal. Nothing checks how long a reply takes.
 
 The key and the scores themselves can give rankings away, as with a small panel or an office that makes up teachers. NOTES.md has the cases.
 
-**Checked on every change:** a key is saved together with as many scores as there are applicants who handed in, and an exam stays within its limits on people.
+**Checked on every change:** a key is saved together with as many scores as there are applicants who handed in, and an exam and its series stay within their limits on people.
 
-**Only tested:** that paging through the scores lists each applicant once, in order; which spellings are the same topic or band's name, and the order of the topics; that a sound exam or a free name is accepted and kept as it was sent, and what a refusal says; that data from an older build opens and gives the same results; the numbers of people who were invited or handed in; who may call each route; and that a race, a crash or a full disk never loses acknowledged rankings or leaves half a closing. Whole closings of drawn exams are compared with the plain model in src/plain_closing.tests, test/old_data is a data folder that an older build wrote, and test/largest_exam.stet runs the largest exam through the built server.
+**Only tested:** that paging through the scores lists each applicant once, in order; paging through the shortlist, and cutting it at a band; which spellings are the same topic or band's name, and the order of the topics; that a sound exam or a free name, such as that of someone who missed a round, is accepted and kept as it was sent, and what a refusal says; that data from an older build opens and gives the same results; the numbers of people who were invited or handed in; who may call each route; and that a race, a crash or a full disk never loses acknowledged rankings or leaves half a closing. Whole closings of drawn exams are compared with the plain model in src/plain_closing.tests, and drawn series with the one in src/plain_series.tests. test/old_data and test/old_first_exams are data folders that an older build wrote, and test/largest_exam.stet runs the largest exam and series through the built server.
