@@ -1,7 +1,7 @@
 # Notes
 
 ## Open questions
-None.
+- What should the office do about a situation that's spoiled after the first exam has closed? The ticket on leaving situations out doesn't say whether a round may. If it did, the same rankings would score differently within one shortlist, against rule 10. So a round's closing gets 409 `key_is_fixed` if it lists a situation that still counts, and only a new exam is rid of that situation.
 
 ## Rules that must always hold
 1. I never lose points on a comparison that the teachers didn't clearly agree about.
@@ -16,14 +16,19 @@ None.
 10. The same rankings earn the same points, score and band, whichever round of a series I sit.
 11. No round gives me a second sitting in its series under a name that reads the same.
 12. Nothing done in a round changes another exam's or round's key, scores or report.
+13. A situation that's left out neither earns nor costs me a point.
+14. Leaving one situation out doesn't change my points on any other.
+15. A closing that's refused changes nothing.
 
 ## Other rules
 - A preference is clear if at least 75% of the teachers who handed in share it. The office may choose 60% to 100% when it creates an exam.
-- The teachers are divided on a situation if fewer than half of its pairs of responses have a clear order. One with half or more is kept, and only its clear pairs count.
+- The teachers are divided on a situation if fewer than half of its pairs of responses have a clear order. One with half or more is kept, unless the office leaves it out, and only its clear pairs count.
 - Only clear preferences make a circle. If three teachers rank abcde, bcade and cabde, two of the three prefer a to b, b to c and c to a. At 75% none of those is clear, so the situation is kept for its other seven pairs.
 - If the teachers clearly prefer a to b and b to c, a against c still counts only if they clearly agree on that pair too.
 - A situation that is both circular and divided is reported as circular.
 - With fewer than three teachers' sheets, closing a first exam is refused and it stays open. A round needs nobody.
+- A closing's body of the wrong form gets 400 before any 404 or 409. A `leave_out` of null is such a body. The list's numbers are looked at after `closed`, and before `too_few_teachers` or `key_is_fixed`.
+- A round's closing may list situations that its first exam already dropped, for any reason, since that changes nothing.
 - Bands are fixed marks, set when the exam is created, so one applicant's band never depends on another's answers.
 - The office may withdraw someone until closing, even if they've handed in. Inviting them again is how a lost token or a wrong role is put right, and it lets them answer afresh.
 - Someone who was invited but handed nothing in neither votes nor gets a score of zero.
@@ -40,5 +45,5 @@ None.
 - `?band=` with nothing after it is an unknown band. While the first exam is open, the shortlist gets `not_closed` whatever the band.
 - A place is as of the page that shows it, so a round that closes between two pages can change the later page's places. Its applicants who belong before that page are seen only by starting again.
 - The seal doesn't end at closing. The office sees the key and the scores, but never a ranking or a count of votes.
-- The key of a small panel may still tell how someone ranked: with three teachers at 75%, each clear comparison is all of theirs. So may an applicant's points on a small topic, as when they earn all of them or none.
+- The key of a small panel may still tell how someone ranked: with three teachers at 75%, each clear comparison is all of theirs. So may an applicant's points on a small topic, as when they earn all of them or none. Leaving situations out makes topics smaller.
 - The office is one district's staff, who all see every exam. It's trusted not to answer in someone else's name, and not to make up teachers. By withdrawing all teachers but one and making up two more, it could read that teacher's whole sheet from the key.
