@@ -101,9 +101,10 @@ fn is_circular(comparisons: [Comparison]) -> Bool {
   not left.is_empty()
 }
 
-pub type Verdict = kept | divided | circular
+// Only the office makes a situation `left_out`, and only one that would have been kept.
+pub type Verdict = kept | divided | circular | left_out
 
-// What the teachers made of one situation.
+// What the teachers made of one situation, and whether it counts.
 pub data Finding { verdict: Verdict, clear: List<Comparison> }
 
 // The comparisons that applicants are scored on.
@@ -187,4 +188,13 @@ pub fn build_key(exam: Exam, panel: [Sheet]) -> Key {
   }
 
   key
+}
+
+// Drops the situations that have these numbers, which count from 1 as on the paper.
+pub fn with_left_out(key: Key, numbers: [Int]) -> Key {
+  List.filled_by(key.size, at => {
+    finding = key[at]
+    is_left_out = finding.verdict is :kept and numbers.has(at + 1)
+    Finding { ..finding, verdict: if is_left_out { :left_out } else { finding.verdict } }
+  })
 }

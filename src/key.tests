@@ -46,6 +46,18 @@ test "each situation is judged by itself" {
   expect key.map(finding => finding.verdict) == [:kept, :divided]
 }
 
+test "a situation that's left out keeps its comparisons, and its verdict if it's dropped anyway" {
+  key = ["abc abc abc", "abc abc cba", "abcd bcda cdab dabc", "ba ba ba"].map(words => {
+    rankings = rankings_in(words)
+    judge(rankings, rankings[0].size, 75)
+  })
+
+  left = with_left_out(key, [3, 1, 2])
+  expect left.map(finding => finding.verdict) == [:left_out, :divided, :circular, :kept]
+  expect left.map(finding => finding.clear) == key.map(finding => finding.clear)
+  expect with_left_out(key, []) == key
+}
+
 // The spec's words, worked out with a table of votes and its transitive closure.
 fn plain_verdict(rankings: [Ranking], size: Int, percent: Int) -> Verdict {
   var votes = [[0; 8]; 8]
