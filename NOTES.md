@@ -27,7 +27,7 @@
 - If the teachers clearly prefer a to b and b to c, a against c still counts only if they clearly agree on that pair too.
 - A situation that is both circular and divided is reported as circular.
 - With fewer than three teachers' sheets, closing a first exam is refused and it stays open. A round needs nobody.
-- A closing's body of the wrong form gets 400 before any 404 or 409. A `leave_out` of null is such a body. The list's numbers are looked at after `closed`, and before `too_few_teachers` or `key_is_fixed`.
+- A closing's body of the wrong form gets 400 before any 404 or 409. That includes one of only white space, a `leave_out` of null, and a number that's too large for 64 bits. The list's numbers are looked at after `closed`, and before `too_few_teachers` or `key_is_fixed`.
 - A round's closing may list situations that its first exam already dropped, for any reason, since that changes nothing.
 - Bands are fixed marks, set when the exam is created, so one applicant's band never depends on another's answers.
 - The office may withdraw someone until closing, even if they've handed in. Inviting them again is how a lost token or a wrong role is put right, and it lets them answer afresh.

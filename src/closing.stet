@@ -5,7 +5,7 @@ import server/http { Request, Response }
 import server/verbs { Verbs }
 import ./access { Office }
 import ./exam { Exam }
-import ./key { Key }
+import ./key { Key, with_left_out }
 import ./scoring { Marks }
 import ./state { Closing, State, database, min_teachers }
 import ./validity { has_right_key, has_right_marks, is_valid }
@@ -14,11 +14,21 @@ pub fn add_routes(edit router: http.Router<Text>) {
   router.with(http.Options { cpu: 5s }, group => group.write("POST /exams/:exam_id/close", close))
 }
 
+data Instructions is Json { leave_out: List<Int> = [] }
+
 data Closed is Json { closed_at: Moment, teachers: Int, applicants: Int }
 
-fn close(office: Office, request: Request, exam_id: Str) -> Response {
+fn close(
+  office: Office,
+  request: Request,
+  exam_id: Str,
+  body: http.Body,
+  instructions: http.Later<Instructions>,
+) -> Response {
+  // Only an empty body is no body. Any other has to be read, since a slip mustn't close the exam.
+  leave_out: List<Int> = if body.bytes.is_empty() { [] } else { instructions.read().leave_out }
   database.write(request, office, (state, tx) => {
-    close_exam(edit state, exam_id, tx.now)
+    close_exam(edit state, exam_id, leave_out, tx.now)
     closed = Closed {
       closed_at: tx.now,
       teachers: state.vault.count(state.first_exam_id(exam_id), :teacher),
@@ -29,7 +39,7 @@ fn close(office: Office, request: Request, exam_id: Str) -> Response {
   })
 }
 
-fn close_exam(edit state: State, exam_id: Str, now: Moment) {
+fn close_exam(edit state: State, exam_id: Str, leave_out: [Int], now: Moment) {
   claim if succeeds { has_right_key(state, exam_id) }
   claim if succeeds and is_valid(old state) { has_right_marks(state, exam_id) }
 
@@ -45,7 +55,8 @@ fn close_exam(edit state: State, exam_id: Str, now: Moment) {
       and (asked.round_of is not none or old state.vault.count(exam_id, :teacher) >= 3))
 
   exam = state.open_exam(exam_id)
-  key = key_for(state, exam_id, exam)
+  check_leave_out(leave_out, exam.situations.size)
+  key = key_for(state, exam_id, exam, leave_out)
   for (id, marks) in state.vault.mark_applicants(exam_id, key) {
     state.marks.insert((exam_id, id), Marks { ..marks, round_of: exam.round_of })
   }
@@ -53,7 +64,21 @@ fn close_exam(edit state: State, exam_id: Str, now: Moment) {
   state.closings.insert(exam_id, Closing { closed_at: now, key })
 }
 
-fn key_for(state: State, exam_id: Str, exam: Exam) -> Key {
+fn check_leave_out(numbers: [Int], situation_count: Size) {
+  problem = if numbers.any(number => number < 1 or number > situation_count) {
+    error.bad_request("must have only situations' numbers, from 1 to {situation_count}")
+  } else if Set.of(numbers).size < numbers.size {
+    error.bad_request("must not repeat a number")
+  } else if numbers.size == situation_count {
+    error.bad_request("must not have all of the situations")
+  } else {
+    return
+  }
+
+  fail error.with_field(problem, "leave_out")
+}
+
+fn key_for(state: State, exam_id: Str, exam: Exam, leave_out: [Int]) -> Key {
   if exam.round_of is some(first_id) {
     return state.closings.get(first_id)?.key else panic("a round's first exam is closed")
   }
@@ -65,5 +90,5 @@ fn key_for(state: State, exam_id: Str, exam: Exam) -> Key {
     )
   }
 
-  state.vault.key(exam_id, exam)
+  with_left_out(state.vault.key(exam_id, exam), leave_out)
 }
