@@ -80,7 +80,17 @@ fn check_leave_out(numbers: [Int], situation_count: Size) {
 
 fn key_for(state: State, exam_id: Str, exam: Exam, leave_out: [Int]) -> Key {
   if exam.round_of is some(first_id) {
-    return state.closings.get(first_id)?.key else panic("a round's first exam is closed")
+    key = state.closings.get(first_id)?.key else panic("a round's first exam is closed")
+
+    // The same rankings have to score the same in every round, so a round can't drop any more.
+    if with_left_out(key, leave_out) != key {
+      fail error.conflict(
+        "A round is scored by its first exam's key, and can't leave out a situation that counts.",
+        code: "key_is_fixed",
+      )
+    }
+
+    return key
   }
 
   if state.vault.count(exam_id, :teacher) < min_teachers {

@@ -1748,3 +1748,40 @@ test "a body's form is looked at first, and its numbers once the exam is known t
     expect is_bad_list(close(create_exam(), leaving_out([9])))
   })
 }
+
+// Returns an exam that left its first situation out, and an open round that Hal has handed in to.
+fn round_of_spoiled_exam() -> (Text, Text) {
+  first = spoiled_exam()
+  expect close(first, leaving_out([1])).status() == 200
+  round = start_round(first)
+  hal = sit_as(round, "Hal", "abc abc abc cba")
+  expect hal.client.get("/paper").int_at("situations.size") == 4
+  (first, round)
+}
+
+test "a round leaves out what its first exam did, whether or not that's listed again"
+    with scenarios {
+  with_server(() => {
+    (first, round) = round_of_spoiled_exam()
+    expect close(round, each("", `{"leave_out": [1]}`, `{"leave_out": [3, 1]}`)).status() == 200
+    expect office().get("{round}/key").body == office().get("{first}/key").body
+    expect scores_of(round) == ["Hal 5 5 100 strong"]
+    expect places_on(shortlist_of(round)) == ["Eli 1", "Hal 1", "Fay 3", "Dee 4"]
+  })
+}
+
+test "a round can't leave out a situation that counts in its series" with scenarios {
+  with_server(() => {
+    (first, round) = round_of_spoiled_exam()
+    before = results_of(first)
+    expect is_refused(close(round, leaving_out([2])), "key_is_fixed")
+    expect is_refused(close(round, leaving_out([1, 3, 4])), "key_is_fixed")
+    expect is_bad_list(close(round, leaving_out([2, 5])))
+    expect is_bad_list(close(round, leaving_out([1, 1])))
+    expect is_bad_list(close(round, leaving_out([1, 2, 3, 4])))
+
+    expect office().get(round).json_at("is_open") == "true"
+    expect close(round).status() == 200
+    expect scores_of(round) == ["Hal 5 5 100 strong"] and results_of(first) == before
+  })
+}
