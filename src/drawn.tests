@@ -44,3 +44,13 @@ pub fn draw_words(edit rng: Rng, exam: PlainExam, turn: Int) -> List<Text> {
 
   words
 }
+
+// Returns some of the situations' numbers in any order, but never all. Half of the time it's none.
+pub fn draw_leave_out(edit rng: Rng, exam: PlainExam) -> List<Int> {
+  if rng.below(2) == 0 { return [] }
+
+  var numbers: List<Int> = List.filled_by(exam.situations.size, at => at + 1)
+  rng.shuffle(edit numbers)
+  numbers.truncate(min(1 + rng.below(numbers.size), numbers.size - 1))
+  numbers
+}

@@ -6,7 +6,7 @@ import server/access_test { Customer }
 import server/request_search
 import server/scenarios { Reply, TestClient, anonymous, as_user, power_loss, start }
 import server/two_worlds { Worlds }
-import ./drawn { draw_exam, draw_words }
+import ./drawn { draw_exam, draw_leave_out, draw_words }
 import ./pasted { draw_blank, draw_spelling, invisibles, near_misses }
 import ./plain_closing { Outcome, PlainSituation, Sitter, Sitting, letters }
 import ./plain_series { Invited, PlainRound, PlainSeries }
@@ -619,7 +619,10 @@ fn compare_with_model(seed: u64) -> List<Outcome> {
   }
 
   for at, exam in exams {
-    expect close(exam).status() == if sittings[at].teachers.size < 3 { 409 } else { 200 }
+    edit sitting = sittings[at]
+    sitting.leave_out = draw_leave_out(edit rng, sitting.exam)
+    reply = close(exam, leaving_out(sitting.leave_out))
+    expect reply.status() == if sitting.teachers.size < 3 { 409 } else { 200 }
   }
 
   power_loss()
@@ -643,7 +646,7 @@ test "the model's exams reach every verdict, no score at all, and a second page"
     var outcomes = List<Outcome>()
     for seed in 0..12 { outcomes.append(compare_with_model(u64(seed))) }
 
-    for verdict in ["kept", "divided", "circular"] {
+    for verdict in ["kept", "divided", "circular", "left_out"] {
       expect outcomes.any(outcome => outcome.key.any(it => it.verdict == verdict))
     }
 
@@ -1402,7 +1405,12 @@ test "an old exam's bands can be asked for, even if they're invisible or read th
 }
 
 // A series on the server, and its model. `people` has each invitation in `model.invited`.
-data Drawn { model: PlainSeries, people: List<Person> = [], refusals: Set<Text> = Set() }
+data Drawn {
+  model: PlainSeries,
+  people: List<Person> = [],
+  refusals: Set<Text> = Set(),
+  closing_refusals: Set<Text> = Set(),
+}
 
 fn Drawn.path_of(self, round: Int) -> Text { "/exams/{@model.rounds[round].id}" }
 
@@ -1442,8 +1450,20 @@ fn Drawn.withdraw(edit self, at: Int) {
   }
 }
 
-fn Drawn.close(edit self, round: Int) {
-  expect close(@path_of(round)).status() == if @model.rounds[round].is_open { 200 } else { 409 }
+// If the closing's drawn list is refused, it's tried again with none.
+fn Drawn.close(edit self, edit rng: Rng, round: Int) {
+  (exam, leave_out) = (@path_of(round), draw_leave_out(edit rng, @model.exam))
+  if round == 0 and @model.rounds[0].is_open { @model.leave_out = leave_out }
+
+  reply = close(exam, leaving_out(leave_out))
+  if @model.closing_refusal(round, leave_out) is some(code) {
+    expect is_refused(reply, code)
+    @closing_refusals.add(code)
+    expect close(exam).status() == if @model.rounds[round].is_open { 200 } else { 409 }
+  } else {
+    expect reply.status() == 200
+  }
+
   @model.rounds[round].is_open = false
 }
 
@@ -1458,7 +1478,7 @@ fn draw_first_exam(edit rng: Rng) -> Drawn {
     if at < 3 or rng.below(2) == 0 { drawn.hand_in(edit rng, at) }
   }
 
-  drawn.close(0)
+  drawn.close(edit rng, 0)
   drawn
 }
 
@@ -1468,7 +1488,7 @@ fn Drawn.take_step(edit self, edit rng: Rng) {
   round = rounds - 1 - rng.below(min(rounds, 3))
   match rng.below(24) {
     0..=2 => @model.rounds.push(PlainRound { id: id_in(start_round(@path_of(round))) })
-    3 => @close(round)
+    3 => @close(edit rng, round)
     4 => @withdraw(rng.below(people))
     5..=12 => @hand_in(edit rng, people - 1 - rng.below(2))
     else => @invite(edit rng, round, persons[rng.below(persons.size)], rng.below(10) == 0)
@@ -1498,7 +1518,7 @@ fn compare_series_with_model(seed: u64) -> List<Drawn> {
 
   for edit drawn in reusable {
     for round in 0..drawn.model.rounds.size {
-      if rng.below(4) > 0 { drawn.close(round) }
+      if rng.below(4) > 0 { drawn.close(edit rng, round) }
       if not drawn.model.rounds[round].is_open {
         _ = expect_outcome(drawn.path_of(round), drawn.model.sitting(round))
       }
@@ -1530,6 +1550,10 @@ test "the model's series reach every refusal, a second invitation, and a second 
     for seed in 0..6 { all_drawn.append(compare_series_with_model(u64(seed))) }
 
     expect all_drawn.any(it => it.refusals.size == 3)
+    expect all_drawn.any(it => it.closing_refusals.size == 2)
+    expect all_drawn.any(
+      it => it.model.sitting(0).outcome().key.any(shown => shown.verdict == "left_out")
+    )
     expect all_drawn.any(it => has_repeat(it.model.invited))
     expect all_drawn.any(it => it.model.shortlist(0).size > 6)
   })

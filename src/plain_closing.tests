@@ -15,7 +15,13 @@ pub data PlainExam is Json {
 // Someone who handed in. They have a word for each situation, such as "bac".
 pub data Sitter { id: Text, name: Text, words: List<Text> }
 
-pub data Sitting { exam: PlainExam, teachers: List<Sitter> = [], applicants: List<Sitter> = [] }
+// `leave_out` has situations' numbers, as the office sent them at closing.
+pub data Sitting {
+  exam: PlainExam,
+  teachers: List<Sitter> = [],
+  applicants: List<Sitter> = [],
+  leave_out: List<Int> = [],
+}
 
 pub const letters: List<Text> = ["a", "b", "c", "d", "e", "f", "g", "h"]
 
@@ -68,6 +74,8 @@ fn Sitting.finding(self, at: Int) -> PlainFinding {
     "circular"
   } else if agreed.size < undecided.size {
     "divided"
+  } else if @leave_out.has(at + 1) {
+    "left_out"
   } else {
     "kept"
   }

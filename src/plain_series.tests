@@ -16,7 +16,13 @@ pub data Invited {
 pub data PlainRound { id: Text, is_open: Bool = true }
 
 // `invited` is in the order of invitation, and has nobody who was withdrawn.
-pub data PlainSeries { exam: PlainExam, rounds: List<PlainRound>, invited: List<Invited> = [] }
+// `leave_out` is what the first exam is closed with.
+pub data PlainSeries {
+  exam: PlainExam,
+  rounds: List<PlainRound>,
+  invited: List<Invited> = [],
+  leave_out: List<Int> = [],
+}
 
 // Returns the error with which this invitation is refused, if it is.
 pub fn PlainSeries.refusal(self, round: Int, person: Str, is_teacher: Bool) -> Text? {
@@ -33,8 +39,16 @@ pub fn PlainSeries.refusal(self, round: Int, person: Str, is_teacher: Bool) -> T
   none
 }
 
+// Returns the error with which a closing with this well-formed list is refused, if it is.
+pub fn PlainSeries.closing_refusal(self, round: Int, leave_out: [Int]) -> Text? {
+  if not @rounds[round].is_open { return "closed" }
+
+  kept = @sitting(0).outcome().key.filter(it => it.verdict == "kept")
+  if round > 0 and kept.any(it => leave_out.has(it.number)) { "key_is_fixed" } else { none }
+}
+
 pub fn PlainSeries.sitting(self, round: Int) -> Sitting {
-  var sitting = Sitting { exam: @exam }
+  var sitting = Sitting { exam: @exam, leave_out: @leave_out }
   for it in @invited {
     sitter = Sitter { id: it.id, name: it.name, words: it.words else continue }
     if it.is_teacher {
