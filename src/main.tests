@@ -1809,3 +1809,55 @@ test "a round can't leave out a situation that counts in its series" with scenar
     expect scores_of(round) == ["Hal 5 5 100 strong"] and results_of(first) == before
   })
 }
+
+// A folder from the build of commit 5f548c2, which has an open exam like `spoiled_exam()`'s.
+const old_spoiled_data = embed "../test/old_spoiled_exam/"
+const old_spoiled_exam = "/exams/0664a37c951d90385d750f570d3b88dd"
+
+test "an open exam that an older build saved can have a situation left out" with scenarios {
+  with_data(old_spoiled_data, () => {
+    expect close(old_spoiled_exam, leaving_out([1])).status() == 200
+    power_loss()
+    start([])
+    expect_left_out(old_spoiled_exam, 1)
+  })
+}
+
+// Checks that `spoiled_exam()` was closed without just this situation, which is its first or last.
+fn expect_left_out(exam: Str, number: Int) {
+  if number == 1 {
+    expect verdicts_of(exam) == ["left_out", "kept", "divided", "kept"]
+    expect scores_of(exam) == ["Dee 2 5 40 low", "Eli 5 5 100 strong", "Fay 3 5 60 borderline"]
+  } else {
+    expect verdicts_of(exam) == ["kept", "kept", "divided", "left_out"]
+    expect scores_of(exam) == ["Dee 5 5 100 strong", "Eli 2 5 40 low", "Fay 3 5 60 borderline"]
+  }
+}
+
+test "of closings that are sent at once, only the list of the one that's accepted counts"
+    with scenarios {
+  with_server(() => {
+    (exam, numbers) = (spoiled_exam(), [1, 4, 5])
+    statuses = simulate(only: [], () => {
+      tasks.map_index(3, at => close(exam, leaving_out([numbers[at]])).status())
+    })
+
+    expect statuses[..2].sorted() == [200, 409] and statuses[2] is 400 | 409
+    expect_left_out(exam, if statuses[0] == 200 { 1 } else { 4 })
+  })
+}
+
+test "whatever fails, a list is saved with its closing or not at all" with scenarios {
+  set_time_limit(120s)
+  with_server(() => {
+    exam = spoiled_exam()
+    closed = simulate(() => close(exam, leaving_out([1])))
+    if office().get(exam).json_at("is_open") == "true" {
+      expect closed.end is not :status(200)
+      expect close(exam).status() == 200
+      expect_nothing_left_out(exam)
+    } else {
+      expect_left_out(exam, 1)
+    }
+  })
+}

@@ -1,5 +1,5 @@
 // Takes the largest exam that the limits allow through the built server, from creation to results,
-// and then fills its series with rounds.
+// and then fills its series with rounds. A second such exam has situations left out.
 // The runner supplies PROGRAM, PORT and URL, and an empty folder.
 import error
 import exec
@@ -22,7 +22,13 @@ data Invited is Json { token: Text }
 data Answers is Json { rankings: List<List<Text>> }
 data Closed is Json { teachers: Int, applicants: Int }
 data Counted is Json { applicants: Int }
-data Report is Json { bands: List<Counted>, topics: List<json.RawJson> }
+
+data Report is Json {
+  bands: List<Counted>,
+  topics: List<json.RawJson>,
+  needs_rewriting: List<json.RawJson>,
+}
+
 data Listed is Json { situations: List<json.RawJson> }
 data Scored is Json { name: Text, score: Int }
 data Placed is Json { id: Text, name: Text, score: Int, place: Int }
@@ -74,6 +80,18 @@ fn sit(office: web.Client, url: Url, exam: Str, name: Str, role: Str, right: Int
   rankings =
     List.filled_by(situation_count, at => if at < right { letters } else { letters.reversed() })
   _ = client_for(token, url).post("/answers", :json(json.encode(Answers { rankings })))
+}
+
+// Returns the id of an open exam of the largest size, to which everyone has handed in.
+fn hold_exam(office: web.Client, url: Url) -> Text {
+  exam = office.post_json<Created>("/exams", json.encode(largest_exam())).id
+  _ = tasks.map_index(
+    teacher_count,
+    16,
+    n => sit(office, url, exam, "teacher {n}", "teacher", situation_count),
+  )
+  _ = tasks.map_index(applicant_count, 16, n => sit(office, url, exam, "{n}", "applicant", n % 101))
+  exam
 }
 
 // Applicant n is to score n % 101.
@@ -140,17 +158,32 @@ fn check_shortlist(office: web.Client, exam: Str) {
   }
 }
 
+// Closes another exam of the largest size with the longest list, which keeps only situation 1.
+fn check_leaving_out(office: web.Client, url: Url) {
+  exam = hold_exam(office, url)
+  numbers = List.filled_by(situation_count - 1, at => situation_count - at)
+  began = Clock.monotonic()
+  _ = office.post_json<Closed>(
+    "/exams/{exam}/close",
+    json.object().put("leave_out", numbers).finish(),
+  )
+  Log.line("closing with a list took {Clock.monotonic() - began}")
+
+  // Only those who ranked every situation backward lose that one's points, and they lose them all.
+  backward = applicant_count.ceil_div(101)
+  report = office.get_json<Report>("/exams/{exam}/report")
+  check(
+    report.bands.map(band => band.applicants) == [applicant_count - backward, 0, 0, backward],
+    "the bands, with a list",
+  )
+  check(report.needs_rewriting.size == numbers.size, "what needs rewriting")
+}
+
 fn main() {
   url = settings.url("URL") else panic("URL isn't set")
   office = client_for(office_token, url)
   var server = start()
-  exam = office.post_json<Created>("/exams", json.encode(largest_exam())).id
-  _ = tasks.map_index(
-    teacher_count,
-    16,
-    n => sit(office, url, exam, "teacher {n}", "teacher", situation_count),
-  )
-  _ = tasks.map_index(applicant_count, 16, n => sit(office, url, exam, "{n}", "applicant", n % 101))
+  exam = hold_exam(office, url)
 
   began = Clock.monotonic()
   closed = office.post_json<Closed>("/exams/{exam}/close", "\{}")
@@ -170,5 +203,6 @@ fn main() {
   check_scores(office, exam)
   check_shortlist(office, exam)
   check_series_is_full(office, exam)
+  check_leaving_out(office, url)
   check(exec.stop(server, :term, 10s) is :exited(0), "how the server stopped")
 }

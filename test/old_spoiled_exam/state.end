@@ -1,0 +1,2 @@
+
+83314529 4754 17 2 2460
