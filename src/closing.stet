@@ -5,7 +5,7 @@ import server/http { Request, Response }
 import server/verbs { Verbs }
 import ./access { Office }
 import ./exam { Exam }
-import ./key { Key, with_left_out }
+import ./key { Key, build_key, leaves_out_just, with_left_out }
 import ./scoring { Marks }
 import ./state { Closing, State, database, min_teachers }
 import ./validity { has_right_key, has_right_marks, is_valid }
@@ -43,6 +43,19 @@ fn close_exam(edit state: State, exam_id: Str, leave_out: [Int], now: Moment) {
   claim if succeeds { has_right_key(state, exam_id) }
   claim if succeeds and is_valid(old state) { has_right_marks(state, exam_id) }
 
+  // A first exam leaves out what the office listed, and nothing else.
+  claim if succeeds and state.exams.row(exam_id) is some(asked) and asked.round_of is none {
+    state.closings.row(exam_id) is some(closing)
+      and leaves_out_just(closing.key, build_key(asked, state.vault.panel(exam_id)), leave_out)
+  }
+
+  // No closing counts a situation that was listed, not even a round's.
+  claim if succeeds {
+    state.closings.row(exam_id) is some(closing) and counts_none_of(closing.key, leave_out)
+  }
+
+  claim if fails { identical(state, old state) }
+
   // Other exams' marks are left alone.
   claim every row_key: (Text, Text) {
     row_key.0 == exam_id or identical(state.marks.row(row_key), (old state).marks.row(row_key))
@@ -52,7 +65,12 @@ fn close_exam(edit state: State, exam_id: Str, leave_out: [Int], now: Moment) {
   claim succeeds
     == (old state.exams.row(exam_id) is some(asked)
       and old state.closings.row(exam_id) is none
-      and (asked.round_of is not none or old state.vault.count(exam_id, :teacher) >= 3))
+      and is_sound_list(leave_out, asked.situations.size)
+      and match asked.round_of {
+        some(first_id) =>
+          old state.closings.row(first_id) is some(first) and counts_none_of(first.key, leave_out)
+        none => old state.vault.count(exam_id, :teacher) >= 3
+      })
 
   exam = state.open_exam(exam_id)
   check_leave_out(leave_out, exam.situations.size)
@@ -64,12 +82,25 @@ fn close_exam(edit state: State, exam_id: Str, leave_out: [Int], now: Moment) {
   state.closings.insert(exam_id, Closing { closed_at: now, key })
 }
 
+spec fn counts_none_of(key: Key, numbers: [Int]) -> Bool {
+  every at, finding in key { not numbers.has(at + 1) or finding.verdict is not :kept }
+}
+
+// Whether each number is a situation's, none is given twice, and some situation isn't listed.
+spec fn is_sound_list(numbers: [Int], situation_count: Int) -> Bool {
+  every number in numbers { 1 <= number <= situation_count }
+    and numbers.all_distinct(number => number)
+    and any at in 0..situation_count { not numbers.has(at + 1) }
+}
+
 fn check_leave_out(numbers: [Int], situation_count: Size) {
+  claim succeeds == is_sound_list(numbers, situation_count)
+
   problem = if numbers.any(number => number < 1 or number > situation_count) {
     error.bad_request("must have only situations' numbers, from 1 to {situation_count}")
   } else if Set.of(numbers).size < numbers.size {
     error.bad_request("must not repeat a number")
-  } else if numbers.size == situation_count {
+  } else if every at in 0..situation_count { numbers.has(at + 1) } {
     error.bad_request("must not have all of the situations")
   } else {
     return

@@ -126,6 +126,7 @@ pub fn judge(
   // No comparison is worth two points, or counts twice toward keeping the situation.
   claim every comparison: Comparison { result.clear.count(other => other == comparison) <= 1 }
 
+  claim result.verdict is not :left_out
   claim (result.verdict is :circular) == any group: [Letter] { is_circle(result.clear, group) }
   claim if result.verdict is not :circular {
     (result.verdict is :kept) == (4 * result.clear.size >= response_count * (response_count - 1))
@@ -190,8 +191,27 @@ pub fn build_key(exam: Exam, panel: [Sheet]) -> Key {
   key
 }
 
+// Whether `key` is what the teachers made of each situation, except that some of those that they
+// kept may be left out.
+pub spec fn is_from_teachers(key: Key, judged: Key) -> Bool {
+  key.size == judged.size and every at, finding in judged {
+    key[at].clear == finding.clear
+      and (key[at].verdict == finding.verdict
+        or (finding.verdict is :kept and key[at].verdict is :left_out))
+  }
+}
+
+// Whether, besides, none of these situations counts, and every other is as the teachers left it.
+pub spec fn leaves_out_just(key: Key, judged: Key, numbers: [Int]) -> Bool {
+  is_from_teachers(key, judged) and every at, finding in judged {
+    if numbers.has(at + 1) { key[at].verdict is not :kept } else { key[at] == finding }
+  }
+}
+
 // Drops the situations that have these numbers, which count from 1 as on the paper.
 pub fn with_left_out(key: Key, numbers: [Int]) -> Key {
+  claim leaves_out_just(result, key, numbers)
+
   List.filled_by(key.size, at => {
     finding = key[at]
     is_left_out = finding.verdict is :kept and numbers.has(at + 1)

@@ -1,7 +1,7 @@
 // Scoring an applicant's sheet against the key. Each comparison that counts is worth one point.
 import ./bands { Score }
 import ./exam { AgreementPercent, Exam, ResponseCount }
-import ./key { Comparison, Finding, Key, build_key, is_agreed, judge, rankings_of }
+import ./key { Comparison, Finding, Key, build_key, is_agreed, judge, rankings_of, with_left_out }
 import ./ranking { Ranking, Sheet, order_table, puts_above }
 
 // Rounds down, so that 100 means that no point was lost. With no points to earn, there's no score.
@@ -83,7 +83,12 @@ pub proof fn unclear_comparisons_cost_nothing(
 }
 
 // An applicant who never goes against a clear preference gets 100, if the exam has a score at all.
-pub proof fn agreeing_with_the_teachers_scores_100(exam: Exam, panel: [Sheet], sheet: Sheet) {
+pub proof fn agreeing_with_the_teachers_scores_100(
+  exam: Exam,
+  panel: [Sheet],
+  left_out: [Int],
+  sheet: Sheet,
+) {
   require sheet.size == exam.situations.size
   require every other in panel { other.size == sheet.size }
   require every at, ranking in sheet {
@@ -94,11 +99,50 @@ pub proof fn agreeing_with_the_teachers_scores_100(exam: Exam, panel: [Sheet], s
     }
   }
 
-  claim if build_key(exam, panel) returns key and mark(key, sheet) returns marks {
+  claim if build_key(exam, panel) returns judged
+      and with_left_out(judged, left_out) returns key
+      and mark(key, sheet) returns marks {
     marks.score is none | some(100)
   }
 
-  if build_key(exam, panel) returns key {
+  if build_key(exam, panel) returns judged and with_left_out(judged, left_out) returns key {
     prove every at, finding in key { points_for(finding, sheet[at]) == finding.counted().size }
+  }
+}
+
+// A situation that's left out earns me nothing and isn't among the points possible. If you and I
+// differ only on such situations, we get the same points and score.
+pub proof fn left_out_neither_earns_nor_costs(
+  judged: Key,
+  left_out: [Int],
+  mine: Sheet,
+  yours: Sheet,
+) {
+  require mine.size == judged.size and yours.size == judged.size
+  require every at, ranking in mine { left_out.has(at + 1) or ranking == yours[at] }
+
+  claim if with_left_out(judged, left_out) returns key
+      and mark(key, mine) returns my_marks
+      and mark(key, yours) returns your_marks {
+    my_marks.points == your_marks.points
+      and my_marks.score == your_marks.score
+      and every at, finding in key {
+        if left_out.has(at + 1) { my_marks.points[at] == 0 and finding.counted().is_empty() }
+      }
+  }
+}
+
+// On every other situation, I earn what I would have, of as many points.
+pub proof fn leaving_out_changes_no_other_points(judged: Key, left_out: [Int], sheet: Sheet) {
+  require sheet.size == judged.size
+
+  claim if with_left_out(judged, left_out) returns key
+      and mark(key, sheet) returns marks
+      and mark(judged, sheet) returns whole {
+    every at, finding in key {
+      if not left_out.has(at + 1) {
+        marks.points[at] == whole.points[at] and finding.counted() == judged[at].counted()
+      }
+    }
   }
 }

@@ -1,7 +1,7 @@
 // What's true of the stored data after any sequence of requests. `State.rules` has every change
 // prove that it keeps this true. None of it runs.
 import ./bands { Score, band_for }
-import ./key { build_key }
+import ./key { build_key, is_from_teachers }
 import ./participant { Participant, Role, name_in_series }
 import ./scoring { is_marked }
 import ./state { State }
@@ -117,7 +117,7 @@ pub spec fn has_right_key(state: State, exam_id: Str) -> Bool {
       some(first_id) => state.closings.row(first_id)?.key == closing.key
       none => panel.size >= 3
         and build_key(exam, panel) returns _
-        and closing.key == build_key(exam, panel)
+        and is_from_teachers(closing.key, build_key(exam, panel))
     }
 }
 
