@@ -5,7 +5,7 @@ An HTTP service that builds a hiring test's answer key from experienced teachers
 The hiring office writes an exam and invites teachers and applicants. Each of them ranks the responses to every situation, once. When the office closes the exam:
 
 1. A comparison of two responses is **clear** if at least `agreement_percent` of the teachers who handed in made it the same way.
-2. A situation is dropped as **circular** if its clear comparisons go in a circle, or as **divided** if fewer than half of its pairs are clear. Those are the questions that need rewriting.
+2. A situation is dropped as **circular** if its clear comparisons go in a circle, or as **divided** if fewer than half of its pairs are clear. The office may have others **left out** too. Those are the questions that need rewriting.
 3. An applicant earns a point for each remaining clear comparison that they made the same way. The **score** is their percentage of those points, rounded down, and their **band** is the highest whose `min_score` it reaches. With no points to earn, both are null.
 
 Later applicants sit **rounds** of a closed exam, which are scored by its key. One **shortlist** ranks them all.
@@ -60,7 +60,7 @@ Every route but `GET /healthz` takes a bearer token. An error is `{"error": code
 | `POST /exams/:exam/participants` | Invites a `name` in the `role` of `teacher` or `applicant`. The reply has their `token`, which is shown only this once |
 | `GET /exams/:exam/participants` | Lists who is invited, and whether they've handed in |
 | `DELETE /exams/:exam/participants/:id` | Withdraws an invitation, and discards its rankings unread |
-| `POST /exams/:exam/close` | Makes the key and the scores, for good. At least 3 teachers must have handed in, unless it's a round |
+| `POST /exams/:exam/close` | Makes the key and the scores, for good. At least 3 teachers must have handed in, unless it's a round. An optional `leave_out` drops spoiled situations |
 | `GET /exams/:exam/report` | How many applicants are in each band, each topic's average, and `needs_rewriting` |
 | `GET /exams/:exam/scores` | Each applicant's score, band and results by topic |
 | `GET /exams/:exam/key` | Each situation's `verdict`, `agreed` comparisons and `undecided` pairs |
@@ -81,6 +81,20 @@ Two texts **read the same** if they differ only in case, in white space at eithe
 
 Exams and invitations that are already saved stay as they are, even those that would now be refused.
 
+## Leaving a situation out
+
+If a situation has a misprint, or its answer was passed around, list its number when you close the exam. Numbers are as the paper shows them, from 1, in any order. For an exam of five situations or more:
+
+```sh
+office "/exams/$exam/close" --json '{"leave_out": [1, 4]}'
+```
+
+Those situations add nothing to the points earned or possible, in the whole score or in their topics. They're in `needs_rewriting` and the key with the verdict `left_out`, and with the `agreed` and `undecided` that they would have had. One that's circular or divided anyway keeps that verdict. The paper still shows them. If no points remain, the exam closes and nobody has a score. With no body, no `leave_out` or an empty list, nothing is left out.
+
+Closing is for good, so a slip closes nothing. A number that no situation has, a number that's given twice, or a list of all the situations gets 400 with the field `leave_out`. Any other body that isn't of this form gets 400 too, such as one with a misspelled field.
+
+An exam's rounds leave out what it did. A round can't leave out more, since a whole series is scored by one key: listing a situation that still counts gets 409 `key_is_fixed`, and the round stays open.
+
 ## Rounds and the shortlist
 
 A first exam and its rounds are a **series**. Any of their ids starts a round or gives the shortlist, and both get 409 `not_closed` while the first exam is open. A round gets 409 `not_reusable` if the first exam has no points to earn, or has texts that a new exam would be refused for. Several rounds may be open at once.
@@ -97,12 +111,13 @@ The shortlist's `applicants` come from the first exam and its closed rounds, and
 
 **Proved about the key and the scores:**
 - A comparison is clear exactly when at least `agreement_percent` of the teachers made it. That's never so without a majority, and always so if they're unanimous.
-- A situation whose clear comparisons go in a circle, of any length, is worth no points. A situation is dropped only if it's circular or divided.
+- A situation whose clear comparisons go in a circle, of any length, is worth no points. A situation is dropped only if it's circular, divided or left out.
+- A situation that's left out earns nobody a point, and isn't among the points possible. Two sheets that differ only on such situations get the same points and score. On every other situation, the points earned and possible are what they would have been.
 - Two rankings that differ only on comparisons that aren't clear earn the same points. An applicant who never goes against a clear comparison scores 100, if the exam has a score at all.
 - In one exam, equal whole-number scores get the same band, and a higher score never gets a lower band.
 
 **Proved of every route that saves,** including any that's added:
-- A first exam's closing saves the key that's made from this exam's teachers who handed in, each counted once, and there are at least three. No applicant's rankings go into it, and nor do another exam's or a withdrawn teacher's.
+- A first exam's closing saves the key that's made from this exam's teachers who handed in, each counted once, and there are at least three. The only change to it is that a situation they kept may be left out. No applicant's rankings go into it, and nor do another exam's or a withdrawn teacher's.
 - A round has the situations, agreement percent and bands of a first exam that's closed, and no teachers. Its closing saves that exam's key.
 - In the same change as either closing, each applicant who handed in gets the points and score that their own sheet earns under that key, and nobody else gets any.
 - The same rankings earn the same points and score anywhere in a series, and the same score gets the same band.
@@ -115,7 +130,9 @@ These start from an empty data folder that only this program writes, and take th
 
 **Proved of today's routes:**
 - Teachers and applicants are shown the same situations and responses, in the order and with the letters by which they're scored.
-- A participant's first complete sheet for an open exam is accepted, and saved as it was read. An open exam with three teachers' sheets isn't refused a closing, and nor is an open round.
+- A participant's first complete sheet for an open exam is accepted, and saved as it was read.
+- A first exam's closing leaves out just the listed situations that would have been kept. No closing counts a listed situation, not even a round's.
+- An open exam is refused a closing just if its list has an unknown number, a repeat or every situation, or it has fewer than three teachers' sheets. An open round is refused just for such a list, or one with a situation that still counts. A closing that's refused changes nothing.
 - A round is started whenever its first exam is closed, has points to earn and has sound texts, and never otherwise.
 - Each row of scores has its own applicant's name, saved score, band and points by topic. So does each row of the shortlist, for the exam that it names. Who is on the shortlist, their order and their places are only tested.
 - A topic has just the situations that name it. The topics' averages and the counts in each band come from all of this exam's saved scores, and no others.
@@ -129,4 +146,4 @@ The key and the scores themselves can give rankings away, as with a small panel 
 
 **Checked on every change:** a key is saved together with as many scores as there are applicants who handed in, and an exam and its series stay within their limits on people.
 
-**Only tested:** that paging through the scores lists each applicant once, in order; paging through the shortlist, and cutting it at a band; which spellings are the same topic or band's name, and the order of the topics; that a sound exam or a free name, such as that of someone who missed a round, is accepted and kept as it was sent, and what a refusal says; that data from an older build opens and gives the same results; the numbers of people who were invited or handed in; who may call each route; and that a race, a crash or a full disk never loses acknowledged rankings or leaves half a closing. Whole closings of drawn exams are compared with the plain model in src/plain_closing.tests, and drawn series with the one in src/plain_series.tests. test/old_data and test/old_first_exams are data folders that an older build wrote, and test/largest_exam.stet runs the largest exam and series through the built server.
+**Only tested:** that paging through the scores lists each applicant once, in order; paging through the shortlist, and cutting it at a band; which spellings are the same topic or band's name, and the order of the topics; that a sound exam or a free name, such as that of someone who missed a round, is accepted and kept as it was sent, and what a refusal says; that data from an older build opens and gives the same results; the numbers of people who were invited or handed in; who may call each route; and that a race, a crash or a full disk never loses acknowledged rankings or leaves half a closing. Whole closings of drawn exams are compared with the plain model in src/plain_closing.tests, and drawn series with the one in src/plain_series.tests. test/old_data, test/old_first_exams and test/old_spoiled_exam are data folders that older builds wrote, and test/largest_exam.stet runs the largest exam and series through the built server.
