@@ -132,7 +132,7 @@ These start from an empty data folder that only this program writes, and take th
 - Teachers and applicants are shown the same situations and responses, in the order and with the letters by which they're scored.
 - A participant's first complete sheet for an open exam is accepted, and saved as it was read.
 - A first exam's closing leaves out just the listed situations that would have been kept. No closing counts a listed situation, not even a round's.
-- An open exam is refused a closing just if its list has an unknown number, a repeat or every situation, or it has fewer than three teachers' sheets. An open round is refused just for such a list, or one with a situation that still counts. A closing that's refused changes nothing.
+- An open first exam is refused a closing just if its list has an unknown number, a repeat or every situation, or it has fewer than three teachers' sheets. An open round is refused just for such a list, or one with a situation that still counts. A closing that's refused changes nothing.
 - A round is started whenever its first exam is closed, has points to earn and has sound texts, and never otherwise.
 - Each row of scores has its own applicant's name, saved score, band and points by topic. So does each row of the shortlist, for the exam that it names. Who is on the shortlist, their order and their places are only tested.
 - A topic has just the situations that name it. The topics' averages and the counts in each band come from all of this exam's saved scores, and no others.
