@@ -863,7 +863,11 @@ fn set_up_customer(name: Str) -> Customer {
   body = exam_with_bands(pass_or_fail)
     .replace("Spring", name)
     .replace(`"title"`, `"agreement_percent":66,"title"`)
-  round = start_round(closed_exam(panel[..3], panel[..1], body), "{name} round")
+  first = create_exam(body)
+  sit(first, "teacher", panel[..3])
+  sit(first, "applicant", panel[..1])
+  expect close(first, leaving_out([2])).status() == 200
+  round = start_round(first, "{name} round")
   latecomer = sit_as(round, "{name} latecomer", "cab abc abc")
   exam = create_exam(body)
   sit(exam, "teacher", panel[..3])
