@@ -863,11 +863,7 @@ fn set_up_customer(name: Str) -> Customer {
   body = exam_with_bands(pass_or_fail)
     .replace("Spring", name)
     .replace(`"title"`, `"agreement_percent":66,"title"`)
-  first = create_exam(body)
-  sit(first, "teacher", panel[..3])
-  sit(first, "applicant", panel[..1])
-  expect close(first, leaving_out([2])).status() == 200
-  round = start_round(first, "{name} round")
+  round = start_round(closed_exam(panel[..3], panel[..1], body), "{name} round")
   latecomer = sit_as(round, "{name} latecomer", "cab abc abc")
   exam = create_exam(body)
   sit(exam, "teacher", panel[..3])
@@ -877,6 +873,11 @@ fn set_up_customer(name: Str) -> Customer {
   expect applicant.hand_in("bac abc cba").status() == 204
   undecided = invite(exam, "{name} undecided", "applicant")
   spare = invite(exam, "{name} spare", "teacher")
+
+  // This comes last, so that it can be tried as each of the people above.
+  spoiled = create_exam(body)
+  sit(spoiled, "teacher", panel[..3])
+  expect close(spoiled, leaving_out([2])).status() == 200
   Customer {
     people: [teacher.client, applicant.client, undecided.client, latecomer.client],
     staff: [office()],
