@@ -110,40 +110,54 @@ The shortlist's `applicants` come from the first exam and its closed rounds, and
 ## What's proved, and what isn't
 
 **Proved about the key and the scores:**
-- A comparison is clear exactly when at least `agreement_percent` of the teachers made it. That's never so without a majority, and always so if they're unanimous.
+- A comparison is clear exactly when at least `agreement_percent` of the teachers made it. It's never clear without a majority, and always clear if they're unanimous.
 - A situation whose clear comparisons go in a circle, of any length, is worth no points. A situation is dropped only if it's circular, divided or left out.
 - A situation that's left out earns nobody a point, and isn't among the points possible. Two sheets that differ only on such situations get the same points and score. On every other situation, the points earned and possible are what they would have been.
 - Two rankings that differ only on comparisons that aren't clear earn the same points. An applicant who never goes against a clear comparison scores 100, if the exam has a score at all.
 - In one exam, equal whole-number scores get the same band, and a higher score never gets a lower band.
 
 **Proved of every route that saves,** including any that's added:
-- A first exam's closing saves the key that's made from this exam's teachers who handed in, each counted once, and there are at least three. The only change to it is that a situation they kept may be left out. No applicant's rankings go into it, and nor do another exam's or a withdrawn teacher's.
+- A first exam's key is made from its own teachers' sheets, at least three, each counted once. The office can leave situations out of it, and can change nothing else. No applicant's rankings go into it, and nor do another exam's or a withdrawn teacher's.
 - A round has the situations, agreement percent and bands of a first exam that's closed, and no teachers. Its closing saves that exam's key.
-- In the same change as either closing, each applicant who handed in gets the points and score that their own sheet earns under that key, and nobody else gets any.
+- When an exam or a round closes, each applicant who handed in gets the points and score that their own sheet earns under its key, and nobody else gets any. They're saved together with the key.
 - The same rankings earn the same points and score anywhere in a series, and the same score gets the same band.
 - If someone has handed in to a round, no other sheet in its series is under a name that reads the same.
 - A saved sheet ranks every response of every situation, and belongs to someone who is invited to that exam in that role.
 - No route edits an exam or a sheet of rankings, or changes a closed exam's or round's people, rankings, key or scores.
-- No situation of a new exam or round has two responses that read the same, and nobody is newly invited under a name that reads the same as another in that exam. No new text is blank. Which texts read the same, and which are blank, is only tested.
+- No situation of a new exam or round has two responses that read the same, and nobody is newly invited under a name that reads the same as another in that exam. No new text is blank.
 
-These start from an empty data folder that only this program writes, and take the store library's word for what its tables do.
+Which texts read the same, and which are blank, is only tested, and it has a known bug: `Yılmaz` and `YILMAZ` count as different names ([REVIEWS.md](REVIEWS.md)).
+
+These proofs assume that the data folder began empty, and that only this program has written to it. So data that an older build saved is only tested. They also trust the library that stores the data.
 
 **Proved of today's routes:**
 - Teachers and applicants are shown the same situations and responses, in the order and with the letters by which they're scored.
 - A participant's first complete sheet for an open exam is accepted, and saved as it was read.
-- A first exam's closing leaves out just the listed situations that would have been kept. No closing counts a listed situation, not even a round's.
-- An open first exam is refused a closing just if its list has an unknown number, a repeat or every situation, or it has fewer than three teachers' sheets. An open round is refused just for such a list, or one with a situation that still counts. A closing that's refused changes nothing.
-- A round is started whenever its first exam is closed, has points to earn and has sound texts, and never otherwise.
+- A situation that's listed in `leave_out` never counts, whether a first exam or a round is closed. In a first exam, every other situation is as the teachers judged it.
+- A closing is refused if `leave_out` has an unknown number, a repeat or every situation. A first exam's is also refused with fewer than three teachers' sheets, and a round's if it lists a situation that still counts. Otherwise an open exam or round closes.
+- A closing that's refused changes nothing.
+- A round can be started exactly when its first exam is closed, has points to earn, and has no blank text and no two responses of a situation that read the same.
 - Each row of scores has its own applicant's name, saved score, band and points by topic. So does each row of the shortlist, for the exam that it names. Who is on the shortlist, their order and their places are only tested.
 - A topic has just the situations that name it. The topics' averages and the counts in each band come from all of this exam's saved scores, and no others.
 - The list for rewriting has just the dropped situations, in order. Each situation there and in the key is shown with its saved verdict and comparisons, and its undecided pairs.
 
-These are about the function that each route calls, when it returns. Reading the request, signing in, writing the JSON and finishing within the server's limits are only tested.
+These are proved of the function that does each route's work. The code around it is only tested: signing in, reading the request and passing it on (such as the `leave_out` list), and writing the reply. A valid request could also be stopped by an internal error, the server's limits or the checks on every change (below), and only tests show that it isn't.
 
-**The seal.** Other modules can't read a sheet out of src/vault.stet. A route can ask it only who has handed in and how many, and it's proved that swapping a sheet for any other changes neither answer. The compiler lets only the closing route work out a key or scores, and only the store's rules look at a change to a sheet. That no whole reply, refusal or line of the log tells more is only tested. Every route is tried in two worlds that differ in one teacher's or applicant's sheet, even with that person's token and idempotency key: while the exam or a round is open, after closing, and after a withdrawal. Nothing checks how long a reply takes.
+**The seal.** Other modules can't read a sheet out of src/vault.stet. A route can ask it only who has handed in and how many, and it's proved that swapping a sheet for any other changes neither answer. The compiler lets only the closing route work out a key or scores, and only the store's rules look at a change to a sheet.
+
+It's only tested that replies, refusals and the log give nothing more away. The tests run every route twice, with one person's sheet changed, and compare the replies. They do so while an exam or a round is open, after closing and after a withdrawal, even with that person's token and idempotency key. Nothing checks how long a reply takes.
 
 The key and the scores themselves can give rankings away, as with a small panel or an office that makes up teachers. NOTES.md has the cases.
 
 **Checked on every change:** a key is saved together with as many scores as there are applicants who handed in, and an exam and its series stay within their limits on people.
 
-**Only tested:** that paging through the scores lists each applicant once, in order; paging through the shortlist, and cutting it at a band; which spellings are the same topic or band's name, and the order of the topics; that a sound exam or a free name, such as that of someone who missed a round, is accepted and kept as it was sent, and what a refusal says; that data from an older build opens and gives the same results; the numbers of people who were invited or handed in; who may call each route; and that a race, a crash or a full disk never loses acknowledged rankings or leaves half a closing. Whole closings of drawn exams are compared with the plain model in src/plain_closing.tests, and drawn series with the one in src/plain_series.tests. test/old_data, test/old_first_exams and test/old_spoiled_exam are data folders that older builds wrote, and test/largest_exam.stet runs the largest exam and series through the built server.
+**Also only tested:**
+- Paging through the scores lists each applicant once, in order. So does paging through the shortlist, which can be cut at a band.
+- Which spellings are the same topic or band's name, and the order of the topics.
+- A valid exam is accepted and kept as it was sent. So is a free name, such as that of someone who missed a round.
+- What a refusal says, and the numbers of people who were invited or handed in.
+- Who may call each route.
+- Data from an older build opens, and gives the same results.
+- A race, a crash or a full disk never loses acknowledged rankings, or leaves half a closing.
+
+Closings of random exams are compared with the plain model in src/plain_closing.tests, and random series with the one in src/plain_series.tests. test/old_data, test/old_first_exams and test/old_spoiled_exam are data folders that older builds wrote, and test/largest_exam.stet runs the largest exam and series through the built server.
