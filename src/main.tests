@@ -1866,3 +1866,57 @@ test "whatever fails, a list is saved with its closing or not at all" with scena
     }
   })
 }
+
+// Returns an open exam with a situation for each topic, all of which Ann, Bo and Cy ranked abc.
+fn unanimous_exam(topics: [Text]) -> Text {
+  situations = topics.map(topic => {
+    PlainSituation { topic, prompt: "What now?", responses: ["Leave", "Phone", "Wait"] }
+  })
+
+  body = json.object().put("title", "Spring").put("situations", situations).finish()
+  exam = create_exam(body)
+  for name in ["Ann", "Bo", "Cy"] {
+    _ = sit_as(exam, name, "abc ".repeat(topics.size), "teacher")
+  }
+
+  exam
+}
+
+test "a slip in an address closes nothing, and withdraws nobody" with scenarios {
+  with_server(() => {
+    exam = unanimous_exam(["Safety", "Conduct"])
+    dee = sit_as(exam, "Dee", "cba abc")
+    _ = sit_as(exam, "Eli", "abc abc")
+    for body in ["", leaving_out([2])] {
+      expect office().post("{exam}/close?leave_out=1", body).status() == 400
+    }
+
+    expect office().delete("{dee.path}?x=1").status() == 400
+    expect is_refused(office().get("{exam}/key"), "not_closed")
+    expect close(exam, leaving_out([1])).status() == 200
+    expect scores_of(exam) == ["Dee 3 3 100 strong", "Eli 3 3 100 strong"]
+  })
+}
+
+test "only the office's routes refuse a parameter that they don't take" with scenarios {
+  with_server(() => {
+    exam = unanimous_exam(["Safety", "Conduct"])
+    dee = sit_as(exam, "Dee", "cba abc")
+    _ = sit_as(exam, "Eli", "abc abc")
+    expect dee.client.post("/answers?x=1", `{"rankings":[]}`).status() == 409
+    expect close(exam).status() == 200
+    expect scores_of(exam) == ["Dee 3 6 50 low", "Eli 6 6 100 strong"]
+
+    for page in ["shortlist?bands=good", "shortlist?Band=good", "scores?band=good", "key?limit=1"] {
+      expect office().get("{exam}/{page}").status() == 400
+    }
+
+    expect office().post("{exam}/close?x=1", "").status() == 400
+    expect office().get("/exams?page=2").status() == 400
+    expect places_on(shortlist_of(exam, "?band=good&limit=1&from=")) == ["Eli 1"]
+    expect anonymous().get("/exams?page=2").status() == 401
+    expect dee.client.get("/exams?page=2").status() == 403
+    expect anonymous().get("/healthz?x=1").status() == 200
+    expect dee.client.get("/paper?x=1").status() == 200
+  })
+}
