@@ -13,5 +13,7 @@ limits src/main.stet
   // A function that's added to the vault is shut to other modules until it's listed here. List one
   // only if a line above limits it, or if `vault.answers_ignore_rankings` covers what it returns.
   only src/vault may use src/vault.stet except src/vault.Vault.new, src/vault.Vault.seal, src/vault.Vault.discard, src/vault.Vault.has_sheet, src/vault.Vault.count, src/vault.Vault.key, src/vault.Vault.mark_applicants, src/vault.Vault.all_changes, src/vault.Vault.new_sheets_fit
+  // The library's own caller ignores unknown query parameters, so the office's routes can't take it.
+  nobody may use http.Staff.admit
   // It would leave a change out of the proofs in State.rules.
   nobody may use saved_state.Tx.skip_proof

@@ -1920,3 +1920,77 @@ test "only the office's routes refuse a parameter that they don't take" with sce
     expect dee.client.get("/paper?x=1").status() == 200
   })
 }
+
+// Returns a request that works for each of the office's routes, with the parameters that it takes.
+fn office_requests(open: Str, closed: Str) -> List<(Text, Text, Text, List<Text>)> {
+  paging: List<Text> = ["from", "limit"]
+  [
+    ("GET", "/exams", "", paging),
+    ("GET", "{open}", "", []),
+    ("GET", "{open}/participants", "", paging),
+    ("GET", "{closed}/key", "", []),
+    ("GET", "{closed}/report", "", []),
+    ("GET", "{closed}/scores", "", paging),
+    ("GET", "{closed}/shortlist", "", ["band", "from", "limit"]),
+    ("POST", "/exams", exam_json, []),
+    ("POST", "{closed}/rounds", `{"title":"Autumn"}`, []),
+    ("POST", "{open}/participants", `{"name":"Eli","role":"applicant"}`, []),
+    ("DELETE", invite(open, "Dee", "applicant").path, "", []),
+    ("POST", "{open}/close", "", []),
+  ]
+}
+
+// Each of these is a parameter's name, and a way to write that parameter in an address.
+const parameters: List<(Text, Text)> = [
+  ("from", "from="),
+  ("from", "from"),
+  ("limit", "limit=1"),
+  ("limit", "%6Cimit=1"),
+  ("band", "band=good"),
+  ("leave_out", "leave_out=1"),
+  ("exam_id", "exam_id"),
+  ("Limit", "Limit=1"),
+  ("limit ", "limit+=1"),
+  ("?limit", "?limit=1"),
+  ("band[]", "band%5B%5D=good"),
+  ("band=good", "band%3Dgood"),
+  ("x;band", "x;band=good"),
+  ("", "=1"),
+  ("%", "%=1"),
+  ("\u{fffd}", "%FF=1"),
+]
+
+test "the office's request works just if its route takes every parameter in its address" (seed: u64)
+    with scenarios {
+  with_server(() => {
+    var rng = random.new(seed)
+    (open, closed) = (unanimous_exam(["Safety"]), closed_exam(panel[..3], []))
+    shown = ["/exams", "{open}/participants"]
+    for (method, path, body, taken) in office_requests(open, closed) {
+      var sent = parameters.filter(it => taken.has(it.0) and rng.below(2) == 0)
+      sent.dedup_by(it => it.0)
+      query = sent.map(it => it.1).join("&") + "&".repeat(rng.below(2))
+
+      others = parameters.filter(it => not taken.has(it.0))
+      (name, slip) = others[rng.below(others.size)]
+      slipped = if rng.below(2) == 0 { "{slip}&{query}" } else { "{query}&{slip}" }
+      before = shown.map(it => office().get(it).body)
+
+      // The exam may as well be missing, or in the wrong state.
+      for other in [
+        path,
+        path.replace(open, closed),
+        path.replace(closed, open),
+        path.replace("/exams/", "/exams/missing"),
+      ] {
+        reply = office().call(method, "{other}?{slipped}", body)
+        expect reply.status() == 400
+        expect name.is_empty() or reply.text_at("field") == name
+      }
+
+      expect anonymous().call(method, "{path}?{slipped}", body).status() == 401
+      expect shown.map(it => office().get(it).body) == before
+      expect office().call(method, "{path}?{query}", body).status() is 200 | 201 | 204
+    }
+  })
+}
