@@ -19,6 +19,7 @@
 13. A situation that's left out neither earns nor costs me a point.
 14. Leaving one situation out doesn't change my points on any other.
 15. A closing that's refused changes nothing.
+16. A request from the office with a query parameter that would be ignored is refused, and changes nothing.
 
 ## Other rules
 - A preference is clear if at least 75% of the teachers who handed in share it. The office may choose 60% to 100% when it creates an exam.
@@ -28,6 +29,7 @@
 - A situation that is both circular and divided is reported as circular.
 - With fewer than three teachers' sheets, closing a first exam is refused and it stays open. A round needs nobody.
 - A closing's body of the wrong form gets 400 before any 404 or 409. That includes one of only white space, a `leave_out` of null, and a number that's too large for 64 bits. The list's numbers are looked at after `closed`, and before `too_few_teachers` or `key_is_fixed`.
+- A query parameter that a route doesn't take is the 400's `field`, even if it has no value. A participant's token gets its 403 first. A bare `?` or `&` isn't a parameter, and a `from` that's damaged gives the first page.
 - A round's closing may list situations that its first exam already dropped, for any reason, since that changes nothing.
 - Bands are fixed marks, set when the exam is created, so one applicant's band never depends on another's answers.
 - The office may withdraw someone until closing, even if they've handed in. Inviting them again is how a lost token or a wrong role is put right, and it lets them answer afresh.

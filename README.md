@@ -50,7 +50,7 @@ office "/exams/$exam/shortlist?band=good"  # Dee and Fay, both in place 1
 
 ## Routes
 
-Every route but `GET /healthz` takes a bearer token. An error is `{"error": code, "message": …}`, with a `field` if one is at fault. Lists take `?limit=` (up to 200) and `?from=`, which is the previous page's `next`.
+Every route but `GET /healthz` takes a bearer token. An error is `{"error": code, "message": …}`, with a `field` if one is at fault. Lists take `?limit=` (up to 200) and `?from=`, which is the previous page's `next`. On the office's routes, a query parameter that the route doesn't take gets 400 and changes nothing. That comes after signing in, and before any 404 or 409.
 
 | The office's | |
 |-|-|
@@ -156,7 +156,7 @@ The key and the scores themselves can give rankings away, as with a small panel 
 - Which spellings are the same topic or band's name, and the order of the topics.
 - A valid exam is accepted and kept as it was sent. So is a free name, such as that of someone who missed a round.
 - What a refusal says, and the numbers of people who were invited or handed in.
-- Who may call each route.
+- Who may call each route, and which query parameters it refuses.
 - Data from an older build opens, and gives the same results.
 - A race, a crash or a full disk never loses acknowledged rankings, or leaves half a closing.
 

@@ -1,16 +1,43 @@
 // Who is calling: the office by a token from the settings, or a participant by their invitation's.
 import error
+import url
 import server/auth
 import server/config
 import server/http
+import server/verbs
 import ./participant { Participant }
 import ./state { State, database }
 
 pub const office_role = 1
 const participant_role = 0
 
-// A member of the hiring office. They all see every exam.
-pub type Office = http.Staff<Text>
+// The query parameters that one of the office's routes reads.
+pub trait Parameters { const names: List<Text> }
+
+pub type NoParameters {}
+pub NoParameters is Parameters { names = [] }
+
+// A member of the hiring office, whose address has no parameter but P's. Any other would be
+// ignored, and a slip could then close an exam for good. They all see every exam.
+pub check Office<P = NoParameters> { pub readonly staff: http.Staff<Text> }
+
+pub Office<P: Parameters> is verbs.Caller<Text> {
+  checks = ["known parameters"]
+
+  fn enter(_by: http.Staff<Text>, request: http.Request) {
+    (_, query) = request.target().cut('?')
+    for parameter in url.parse_query(query else "") {
+      if not P.names.has(parameter.name) {
+        problem = error.bad_request("isn't a query parameter that this route takes")
+        fail error.with_field(problem, parameter.name)
+      }
+    }
+  }
+
+  fn admit(take by: http.Staff<Text>, _given: (), edit _tx: verbs.NoDatabase) -> Office<P> {
+    Office { staff: by }
+  }
+}
 
 pub fn sign_in(office_tokens: config.Tokens, request: http.SignInRequest) -> auth.SignIn<Text> {
   if auth.verify_token(request.bearer(), office_tokens) is some(proof) {

@@ -27,7 +27,7 @@ fn close(
 ) -> Response {
   // Only an empty body is no body. Any other has to be read, since a slip mustn't close the exam.
   leave_out: List<Int> = if body.bytes.is_empty() { [] } else { instructions.read().leave_out }
-  database.write(request, office, (state, tx) => {
+  database.write(request, office.staff, (state, tx) => {
     close_exam(edit state, exam_id, leave_out, tx.now)
     closed = Closed {
       closed_at: tx.now,

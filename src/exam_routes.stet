@@ -8,7 +8,7 @@ import ./bands { Band }
 import ./exam { Exam, find_doubled }
 import ./label { NewLabel }
 import ./new_exam { NewExam }
-import ./paging { PageQuery }
+import ./paging { PageQuery, Paged }
 import ./paper { Question }
 import ./participant { Role }
 import ./ranking { Letter }
@@ -35,7 +35,7 @@ pub fn add_routes(edit router: http.Router<Text>) {
 data CreatedExam is Json { id: Text }
 
 fn create(office: Office, request: Request, new: NewExam) -> Response {
-  database.write(request, office, (state, tx) => {
+  database.write(request, office.staff, (state, tx) => {
     exam = new.to_exam()
     check_distinct_responses(exam)
     id = tx.new_id()
@@ -58,7 +58,7 @@ fn check_distinct_responses(exam: Exam) {
 data NewRound is Json { title: NewLabel }
 
 fn start_round(office: Office, request: Request, exam_id: Str, new: NewRound) -> Response {
-  database.write(request, office, (state, tx) => {
+  database.write(request, office.staff, (state, tx) => {
     round = new_round(state, exam_id, new.title)
     id = tx.new_id()
     state.exams.insert(id, round)
@@ -101,7 +101,7 @@ ExamEntry is Json { writes_null = true }
 data ExamPage { exams: List<ExamEntry>, next: Text? }
 ExamPage is Json { writes_null = true }
 
-fn list(_: Office, request: Request, query: PageQuery) -> ExamPage {
+fn list(_: Office<Paged>, request: Request, query: PageQuery) -> ExamPage {
   database.read(request, state => {
     page = state.exams.all().page(query.from, query.limit, (id, exam) => ExamEntry {
       id,

@@ -6,7 +6,7 @@ import server/http { Created, Request, Response }
 import server/verbs { Verbs }
 import ./access { Office }
 import ./label { NewLabel }
-import ./paging { PageQuery }
+import ./paging { PageQuery, Paged }
 import ./participant { Participant, Role, name_in_exam }
 import ./state { database }
 
@@ -20,7 +20,7 @@ data Invitation is Json { name: NewLabel, role: Role }
 data ParticipantEntry is Json { id: Text, name: Text, role: Role, handed_in: Bool }
 
 fn invite(office: Office, request: Request, exam_id: Str, invitation: Invitation) -> Response {
-  database.write(request, office, (state, tx) => {
+  database.write(request, office.staff, (state, tx) => {
     exam = state.open_exam(exam_id)
     Invitation { name, role } = invitation
     if role is :teacher and exam.round_of is not none {
@@ -44,7 +44,7 @@ fn invite(office: Office, request: Request, exam_id: Str, invitation: Invitation
 data ParticipantPage { participants: List<ParticipantEntry>, next: Text? }
 ParticipantPage is Json { writes_null = true }
 
-fn list(_: Office, request: Request, exam_id: Str, query: PageQuery) -> ParticipantPage {
+fn list(_: Office<Paged>, request: Request, exam_id: Str, query: PageQuery) -> ParticipantPage {
   database.read(request, state => {
     if not state.exams.has(exam_id) { fail error.not_found() }
 
@@ -64,7 +64,7 @@ fn list(_: Office, request: Request, exam_id: Str, query: PageQuery) -> Particip
 }
 
 fn withdraw(office: Office, request: Request, exam_id: Str, id: Str) -> Response {
-  database.write(request, office, (state, _) => {
+  database.write(request, office.staff, (state, _) => {
     person = error.found(state.participants.get(id))
     if person.exam_id != exam_id { fail error.not_found() }
 

@@ -8,7 +8,7 @@ import ./by_exam
 import ./exam { Exam }
 import ./key { Key }
 import ./key_report { SituationReport, lists_the_dropped, needs_rewriting, situation_reports }
-import ./paging { PageQuery }
+import ./paging { PageQuery, Paged }
 import ./score_report {
   ApplicantResult, BandCount, TopicSummary, counts_bands, shows_band, shows_marks, summarizes,
 }
@@ -79,7 +79,7 @@ fn report_on(state: State, exam_id: Str) -> Report {
 data ScorePage { applicants: List<ApplicantResult>, next: Text? }
 ScorePage is Json { writes_null = true }
 
-fn list_scores(_: Office, request: Request, exam_id: Str, query: PageQuery) -> ScorePage {
+fn list_scores(_: Office<Paged>, request: Request, exam_id: Str, query: PageQuery) -> ScorePage {
   database.read(request, state => score_page(state, exam_id, query))
 }
 

@@ -4,11 +4,11 @@ import format { Flat }
 import json { Json }
 import server/http { Request }
 import server/verbs { Verbs }
-import ./access { Office }
+import ./access { Office, Parameters }
 import ./bands { Bands, Score }
 import ./key { Key }
 import ./label { label_key }
-import ./paging { PageQuery }
+import ./paging { PageQuery, Paged }
 import ./result_routes { is_own_row, score_row }
 import ./score_report { ApplicantResult }
 import ./standings { place_of }
@@ -28,8 +28,11 @@ ShortlistPage is Json { writes_null = true }
 data BandQuery { band: Text? }
 BandQuery is http.Query { null_is_none = false }
 
+type PagedByBand {}
+PagedByBand is Parameters { names = Paged.names + ["band"] }
+
 fn show_shortlist(
-  _: Office,
+  _: Office<PagedByBand>,
   request: Request,
   exam_id: Str,
   filter: BandQuery,
