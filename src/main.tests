@@ -1994,3 +1994,31 @@ test "the office's request works just if its route takes every parameter in its 
     }
   })
 }
+
+test "a Turkish name in capitals gets no second sitting" with scenarios {
+  with_server(() => {
+    first = unanimous_exam(["Safety"])
+    _ = sit_as(first, "Ayşe Yılmaz", "cba")
+    expect close(first).status() == 200
+
+    round = start_round(first)
+    for name in ["AYŞE YILMAZ", "Ayşe Yilmaz"] {
+      expect is_already_invited(send_invitation(round, name, "applicant"))
+    }
+
+    expect send_invitation(round, "Ayse Yilmaz", "applicant").status() == 201
+  })
+}
+
+test "a Turkish name in capitals gets no second vote, and makes no second response" with scenarios {
+  with_server(() => {
+    exam = create_exam()
+    _ = invite(exam, "Ali Yıldız", "teacher")
+    for name in ["ALI YILDIZ", "ALİ YILDIZ", "ali\u{307} yildiz"] {
+      expect is_already_invited(send_invitation(exam, name, "teacher"))
+    }
+
+    doubled = exam_with_responses([["Call Mr. Yılmaz", "CALL MR. YILMAZ", "Wait"]])
+    expect refusal_of(doubled).0 == "situations[0].responses"
+  })
+}
