@@ -15,6 +15,9 @@ pub const invisibles = (
     + "\u{fff0}\u{fff8}\u{1bca0}\u{1bca3}\u{1d173}\u{1d17a}\u{e0000}\u{e0fff}"
 ).char_list()
 
+// The letter i, with its dot or without, and İ as other programs decompose it or lower its case.
+pub const forms_of_i: List<Text> = ["i", "I", "ı", "İ", "I\u{307}", "i\u{307}"]
+
 // No two of these read the same, though each is close to the first. The last two begin with a
 // Cyrillic and a full-width letter.
 pub const near_misses: List<Text> = [
@@ -25,6 +28,8 @@ pub const near_misses: List<Text> = [
   "ann-lee",
   "lee ann",
   "ann le\u{301}e",
+  "ann li",
+  "ann li\u{323}",
   "\u{430}nn lee",
   "\u{ff41}nn lee",
 ]
@@ -47,6 +52,8 @@ pub fn draw_spelling(edit rng: Rng, text: Str) -> Text {
   for char in composed.chars {
     if char == ' ' {
       spelling.add("{draw_blank(edit rng)}{spaces[rng.below(spaces.size)]}")
+    } else if char == 'i' {
+      spelling.add(forms_of_i[rng.below(forms_of_i.size)])
     } else {
       spelling.add(if rng.below(2) == 0 { "{char}".upper_ascii() } else { "{char}" })
     }
