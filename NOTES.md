@@ -14,7 +14,7 @@
 8. Nobody is newly invited to an exam under a name that reads the same as one that's already in it.
 9. Every exam that an older build saved gives the same key, scores and report as it would have, even if it would now be refused.
 10. The same rankings earn the same points, score and band, whichever round of a series I sit.
-11. No round gives me a second sitting in its series under a name that reads the same.
+11. No round gives me a second sitting in its series under a name that reads the same, unless an older build had already invited me to it.
 12. Nothing done in a round changes another exam's or round's key, scores or report.
 13. A situation that's left out neither earns nor costs me a point.
 14. Leaving one situation out doesn't change my points on any other.
@@ -36,12 +36,14 @@
 - Someone who was invited but handed nothing in neither votes nor gets a score of zero.
 - Rankings have no ties and no skipped situations, and can't be read back, even with the token that sent them.
 - Two people with one name need something to tell them apart, such as an email address. A name is free again once everyone in the exam whose name reads like it is withdrawn. In a series, it's also free of an applicant who missed an exam or round that has closed.
+- Since İ is an i, a dot above (U+0307) on any form of i is ignored, even with an accent below it. Every other accent counts, and so does a dot on another letter or on top of an accent.
 - Topics and bands' names ignore case and surrounding spaces, but not inner spaces or invisible characters. A topic is shown as it was first spelled.
 - A topic's score, and its average, are rounded down too. Topics have no bands.
 - Teachers and applicants are never shown a key or a score. Their tokens don't expire, and still show the paper after closing.
 - An exam can't be edited, reopened or deleted. A rewritten question goes in a new exam.
 - Lists are in the order in which exams were created, or people were invited. The shortlist goes by score first.
 - An old exam with an invisible title can't have rounds, though they'd have titles of their own. Its participants' names aren't among its texts, so they never stop a round.
+- An old exam with responses such as `Yılmaz` and `YILMAZ` in one situation gets no new rounds, by rule 7. Those that it already has go on.
 - An invitation to a closed round gets `closed`, even a teacher's, and a blank name gets 400 before any 409. A name that's taken gets `already_invited` even if the round or the series is full.
 - A series' 20,000 invitations include the first exam's applicants, and each invitation that was missed, but none that was withdrawn.
 - `?band=` with nothing after it is an unknown band. While the first exam is open, the shortlist gets `not_closed` whatever the band.

@@ -73,13 +73,13 @@ Every route but `GET /healthz` takes a bearer token. An error is `{"error": code
 
 An exam has 1 to 100 situations, each with a `topic`, a `prompt` of up to 4,000 bytes and 2 to 8 `responses` of up to 1,000. Titles, topics and names have up to 200 bytes. It takes 200 teachers and 5,000 applicants. `agreement_percent` is 60 to 100, and 75 by default. `bands` go from highest to lowest and end at 0, as in `[{"name": "pass", "min_score": 70}, {"name": "fail", "min_score": 0}]`. The default is strong from 85, good from 70, borderline from 55, and low.
 
-Two texts **read the same** if they differ only in case, in white space at either end, in the kind or amount of white space between words, in whether an accented letter is one character or two, or in invisible characters. Those are the ones that Unicode calls default-ignorable, such as U+00AD, U+200B and U+FEFF. Nothing more is guessed: other wording, punctuation or accents, or look-alike letters of another alphabet, make a different text. Texts are kept and shown as they were sent.
+Two texts **read the same** if they differ only in case, in white space at either end, in the kind or amount of white space between words, in whether an accented letter is one character or two, or in invisible characters. Those are the ones that Unicode calls default-ignorable, such as U+00AD, U+200B and U+FEFF. The letters i, I, ı and İ are all one, so two people named `Sıla` and `Sila` need something else to tell them apart, such as an email address. Nothing more is guessed: other wording, punctuation or accents, or look-alike letters of another alphabet, make a different text. Texts are kept and shown as they were sent.
 
 - An exam is refused if two responses of one situation read the same. The 400 has the `field` `situations[N].responses` for the first such situation, counting from 0, and its message has their letters. Different situations may share a response.
 - A name that reads the same as one in that exam gets 409 `already_invited`, whatever the role.
 - A text is blank if it has only white space and invisible characters. A blank title, topic, prompt, response, or name of a person or a band gets 400, with its `field`.
 
-Exams and invitations that are already saved stay as they are, even those that would now be refused.
+Exams and invitations that are already saved stay as they are, even those that would now be refused. Those people can still hand in and be scored, and new invitations are checked against their names.
 
 ## Leaving a situation out
 
@@ -126,7 +126,7 @@ The shortlist's `applicants` come from the first exam and its closed rounds, and
 - No route edits an exam or a sheet of rankings, or changes a closed exam's or round's people, rankings, key or scores.
 - No situation of a new exam or round has two responses that read the same, and nobody is newly invited under a name that reads the same as another in that exam. No new text is blank.
 
-Which texts read the same, and which are blank, is only tested, and it has a known bug: `Yılmaz` and `YILMAZ` count as different names ([REVIEWS.md](REVIEWS.md)).
+Which texts read the same, and which are blank, is only tested.
 
 These proofs assume that the data folder began empty, and that only this program has written to it. So data that an older build saved is only tested. They also trust the library that stores the data.
 
