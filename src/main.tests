@@ -2022,3 +2022,51 @@ test "a Turkish name in capitals gets no second vote, and makes no second respon
     expect refusal_of(doubled).0 == "situations[0].responses"
   })
 }
+
+// A folder from the build of commit 6c47677, to which ı and İ were letters of their own. In its
+// exams with a panel, that's as in `unanimous_exam`.
+const old_turkish_texts = embed "../test/old_turkish_texts/"
+
+// Has whoever holds this token hand in.
+fn hand_in_with(token: Str, words: Str) {
+  client = as_user(token).with_header("authorization", "Bearer {token}")
+  expect Person { client, path: "" }.hand_in(words).status() == 204
+}
+
+test "a Turkish name that an older build saved is taken in capitals too" with scenarios {
+  with_data(old_turkish_texts, () => {
+    exam = "/exams/0664a4856e00ea72bf7225ce22763e2b"
+    expect is_already_invited(send_invitation(exam, "ALI YILDIZ", "teacher"))
+    expect names_in(exam) == ["Ali Yıldız"]
+  })
+}
+
+test "two spellings that an older build invited to one exam are both scored" with scenarios {
+  with_data(old_turkish_texts, () => {
+    exam = "/exams/0664a4856e04d1217871b238d92ee554"
+    hand_in_with("665a847e8f22188071e05029ffb80456", "abc")
+    hand_in_with("6782f23123a12cd69dbb78e62d305dc9", "cba")
+    expect close(exam).status() == 200
+    expect scores_of(exam) == ["Ayşe Yılmaz 3 3 100 strong", "AYŞE YILMAZ 0 3 0 low"]
+  })
+}
+
+test "a second sitting that an older build gave goes ahead, but there's no third" with scenarios {
+  with_data(old_turkish_texts, () => {
+    round = "/exams/0664a4856e1858a7810c6f19e23c5603"
+    hand_in_with("29dafeeffa90709a2cf11e6fb9673a84", "abc")
+    expect close(round).status() == 200
+    expect places_on(shortlist_of(round)) == ["AYŞE YILMAZ 1", "Ayşe Yılmaz 2"]
+    expect is_already_invited(send_invitation(start_round(round), "Ayşe Yilmaz", "applicant"))
+  })
+}
+
+test "an old round with a response in two Turkish spellings goes on, but is the last"
+    with scenarios {
+  with_data(old_turkish_texts, () => {
+    round = "/exams/0664a4856e202934e47d24dc0a5c1be3"
+    _ = sit_as(round, "Hal", "abc")
+    expect close(round).status() == 200 and scores_of(round) == ["Hal 3 3 100 strong"]
+    expect is_refused(send_round(round), "not_reusable")
+  })
+}

@@ -1,0 +1,2 @@
+
+3308311585 12022 58 2 2500
