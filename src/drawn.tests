@@ -1,9 +1,10 @@
 // Draws exams and rankings that often reach what's rare by chance: a share of the teachers that's
 // exactly the required one, a circle, a topic in two spellings, and a score on the edge of a band.
 import random { Rng }
+import ./pasted { draw_spelling }
 import ./plain_closing { PlainBand, PlainExam, PlainSituation, letters }
 
-const topics: List<Text> = ["Safety", " SAFETY", "Conduct", "conduct ", "Parents"]
+const topics: List<Text> = ["first aid", "firstaid", "conduct"]
 
 // These are at, or just past, the shares that a small panel can make.
 const percents = [60, 61, 62, 66, 67, 71, 75, 76, 80, 83, 100]
@@ -18,7 +19,7 @@ pub fn draw_exam(edit rng: Rng) -> PlainExam {
 
   for at in 0..1 + rng.below(6) {
     count = if rng.below(3) == 0 { 2 + rng.below(7) } else { 3 }
-    topic = topics[rng.below(topics.size)]
+    topic = draw_spelling(edit rng, topics[rng.below(topics.size)])
     situations.push(PlainSituation { topic, prompt: "Case {at}", responses: letters[..count] })
   }
 

@@ -1,6 +1,7 @@
 // A slow, plain model of a whole closing, written from README.md and NOTES.md. It imports nothing
 // from the program, so a slip there can't change the model too.
 import json { Json }
+import ./pasted { forms_of_i, invisibles, spaces }
 
 pub data PlainSituation is Json { topic: Text, prompt: Text, responses: List<Text> }
 pub data PlainBand is Json { name: Text, min_score: Int }
@@ -105,9 +106,20 @@ fn percent_of(earned: Int, possible: Int) -> Int? {
 // Something that's worth a point.
 data Item { at: Int, topic: Text, pair: PlainPair }
 
-fn is_same_topic(one: Str, other: Str) -> Bool {
-  one.trim().lower_ascii() == other.trim().lower_ascii()
+// This knows only the letters that the drawn topics have.
+fn words_of(topic: Str) -> List<Text> {
+  var plain = ""
+  for char in topic.chars {
+    if not invisibles.has(char) {
+      plain.push_char(if spaces.has(char) { ' ' } else { char })
+    }
+  }
+
+  for form in forms_of_i { plain = plain.replace(form, "i") }
+  plain.lower_ascii().words().map(word => "{word}")
 }
+
+fn is_same_topic(one: Str, other: Str) -> Bool { words_of(one) == words_of(other) }
 
 fn Sitter.points(self, items: [Item]) -> Int { items.count(item => @prefers(item.at, item.pair)) }
 
