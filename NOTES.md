@@ -37,7 +37,7 @@
 - Rankings have no ties and no skipped situations, and can't be read back, even with the token that sent them.
 - Two people with one name need something to tell them apart, such as an email address. A name is free again once everyone in the exam whose name reads like it is withdrawn. In a series, it's also free of an applicant who missed an exam or round that has closed.
 - Since İ is an i, a dot above (U+0307) on any form of i is ignored, even with an accent below it. Every other accent counts, and so does a dot on another letter or on top of an accent.
-- Topics and bands' names ignore case and surrounding spaces, but not inner spaces or invisible characters. A topic is shown as it was first spelled.
+- Bands' names ignore case and surrounding spaces, but not inner spaces or invisible characters, and ı and İ are letters of their own there. The same goes for the topics of an exam that was saved before topics were matched by how they read, and of its rounds.
 - A topic's score, and its average, are rounded down too. Topics have no bands.
 - Teachers and applicants are never shown a key or a score. Their tokens don't expire, and still show the paper after closing.
 - An exam can't be edited, reopened or deleted. A rewritten question goes in a new exam.

@@ -77,9 +77,10 @@ Two texts **read the same** if they differ only in case, in white space at eithe
 
 - An exam is refused if two responses of one situation read the same. The 400 has the `field` `situations[N].responses` for the first such situation, counting from 0, and its message has their letters. Different situations may share a response.
 - A name that reads the same as one in that exam gets 409 `already_invited`, whatever the role.
+- Topics that read the same are one topic in the scores and the report. It comes where it first appears, and is spelled as it is there. The paper and the key show each situation's topic as it was sent.
 - A text is blank if it has only white space and invisible characters. A blank title, topic, prompt, response, or name of a person or a band gets 400, with its `field`.
 
-Exams and invitations that are already saved stay as they are, even those that would now be refused. Those people can still hand in and be scored, and new invitations are checked against their names.
+Exams and invitations that are already saved stay as they are, even those that would now be refused. Those people can still hand in and be scored, and new invitations are checked against their names. An exam that was saved before topics were joined in this way keeps its grouping, and so do all of its rounds, even new ones.
 
 ## Leaving a situation out
 
@@ -118,7 +119,7 @@ The shortlist's `applicants` come from the first exam and its closed rounds, and
 
 **Proved of every route that saves,** including any that's added:
 - A first exam's key is made from its own teachers' sheets, at least three, each counted once. The office can leave situations out of it, and can change nothing else. No applicant's rankings go into it, and nor do another exam's or a withdrawn teacher's.
-- A round has the situations, agreement percent and bands of a first exam that's closed, and no teachers. Its closing saves that exam's key.
+- A round has the situations, agreement percent, bands and way of matching topics of a first exam that's closed, and no teachers. Its closing saves that exam's key.
 - When an exam or a round closes, each applicant who handed in gets the points and score that their own sheet earns under its key, and nobody else gets any. They're saved together with the key.
 - The same rankings earn the same points and score anywhere in a series, and the same score gets the same band.
 - If someone has handed in to a round, no other sheet in its series is under a name that reads the same.

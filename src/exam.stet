@@ -1,7 +1,7 @@
 // What the hiring office writes: an exam's situations and its settings. None of it changes once the
 // exam is created. A first exam and its later rounds, which are exams too, make a series.
 import ./bands { Bands, default_bands }
-import ./label { Label, has_words }
+import ./label { Label, has_words, label_key }
 import ./wording { is_visible, reading_key }
 
 pub const max_situations = 100
@@ -26,12 +26,17 @@ pub type Situations = List<Situation>
 // The share of the teachers who have to put two responses in the same order for it to be clear.
 pub type AgreementPercent = Int where 60 <= it <= 100
 
+// How an exam tells whether two topics are one. Older builds went by `label_key`, and their exams
+// and all of those exams' rounds still do, so that their results stay the same.
+pub type TopicMatch = by_label | by_reading
+
 pub data Exam {
   title: Label,
   agreement_percent: AgreementPercent = 75,
   bands: Bands = default_bands,
   situations: Situations,
-  round_of: Text? = none,  // the first exam's id, if this is a round
+  round_of: Text? = none,               // the first exam's id, if this is a round
+  topic_match: TopicMatch = :by_label,  // The default is for exams that older builds saved.
 }
 
 // Whether people are asked the same, and judged the same way, in both.
@@ -39,6 +44,15 @@ pub fn Exam.is_same_test(self, other: Exam) -> Bool {
   @situations == other.situations
     and @agreement_percent == other.agreement_percent
     and @bands == other.bands
+    and @topic_match == other.topic_match
+}
+
+// Two of this exam's topics are one if they have the same key.
+pub fn Exam.topic_key(self, topic: Str) -> Text {
+  match @topic_match {
+    :by_label => label_key(topic)
+    :by_reading => reading_key(topic)
+  }
 }
 
 // The next two aren't `where` clauses, since an exam that an older build saved may break them.

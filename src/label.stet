@@ -9,6 +9,6 @@ pub type NewLabel = Label where is_visible(it), "must be 1 to 200 bytes, not bla
 
 pub fn has_words(text: Str) -> Bool { not unicode.trim(text).is_empty() }
 
-// Two topics, or two bands' names, are the same if they differ only in case or in the spaces around
-// them. Saved exams' results depend on this, so it isn't `reading_key`.
+// Two bands' names, or two topics of an old exam, are the same if they differ only in case or in
+// the spaces around them. Saved exams' results depend on this, so it isn't `reading_key`.
 pub fn label_key(label: Str) -> Text { unicode.name_key(label) }

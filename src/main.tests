@@ -547,12 +547,10 @@ test "a topic adds up its situations however it's spelled, and the office's band
   })
 }
 
-test "topics and bands' names that only read the same are still different" with scenarios {
+test "bands' names that only read the same are still different" with scenarios {
   with_server(() => {
     bands = pass_or_fail.replace("fail", "pass\u{200b}")
-    body = exam_with_bands(bands).replace("Safety", "First aid").replace("Conduct", "First  aid")
-    report = office().get("{closed_exam(panel, [], body)}/report")
-    expect [0, 1].map(at => report.text_at("topics.{at}.topic")) == ["First aid", "First  aid"]
+    report = office().get("{closed_exam(panel, [], exam_with_bands(bands))}/report")
     expect [0, 1].map(at => report.text_at("bands.{at}.name")) == ["pass", "pass\u{200b}"]
   })
 }
@@ -2104,6 +2102,31 @@ test "topics that read the same are one, in a new exam and its rounds" with scen
 
     for shown in [paper, office().get("{first}/key")] {
       for at, topic in twin_topics { expect shown.text_at("situations.{at}.topic") == topic }
+    }
+  })
+}
+
+test "an exam that an older build saved keeps its topics apart, and so do all of its rounds"
+    with scenarios {
+  with_data(old_turkish_texts, () => {
+    // Each has `twin_topics`, and one applicant, who handed in `twin_topics_sheet`.
+    closed = "/exams/0664a4856de1a8092975118f9b9c08b9"
+    open = "/exams/0664a4856df530901cb53558b94b700e"
+    open_round = "/exams/0664a4856e00e8052f24e67b3a54e06d"
+    for exam in [open, open_round] { expect close(exam).status() == 200 }
+
+    rounds = [start_round(closed), start_round(open)]
+    for round in rounds {
+      _ = sit_as(round, "Hal", twin_topics_sheet)
+      expect close(round).status() == 200
+    }
+
+    power_loss()
+    start([])
+    for exam in [closed, open, open_round, rounds[0], rounds[1]] {
+      expect topic_results(exam)
+        == ["Sınıf 3 3 100", "SINIF 0 3 0", "Class rules 3 3 100", "Class  rules 2 3 66"]
+      expect shortlist_of(exam).int_at("applicants.0.topics.size") == 4
     }
   })
 }

@@ -52,5 +52,6 @@ pub fn NewExam.to_exam(self) -> Exam {
       responses: it.responses.map(text => text),
     }),
     round_of: none,
+    topic_match: :by_reading,
   }
 }

@@ -118,6 +118,12 @@ pub State is saved_state.Stored {
     )
     proved require kept_distinct
 
+    kept_topics = tx.keeps_rule(
+      "a new first exam joins topics that read the same",
+      new_series_join_topics(before, after),
+    )
+    proved require kept_topics
+
     // Its proof needs a valid state, so it's at the end.
     rounds_repeat = new_rounds_repeat_their_first(before, after)
     tx.guard_rule("a round repeats a first exam that's closed", rounds_repeat)
@@ -197,6 +203,13 @@ pub State is saved_state.Stored {
       proved require if is_valid(before) { closes_rightly(before, after) }
     }
   }
+}
+
+fn new_series_join_topics(before: State, after: State) -> Bool {
+  after.exams.all_changes(before.exams, (_, _, now) => {
+    exam = now else return true
+    exam.round_of is not none or exam.topic_match is :by_reading
+  })
 }
 
 fn new_rounds_repeat_their_first(before: State, after: State) -> Bool {

@@ -19,6 +19,7 @@ fn sample_exam(title: Str) -> Exam {
   Exam {
     title,
     situations: [Situation { topic: "Safety", prompt: "Fire", responses: ["Go", "Stay"] }],
+    topic_match: :by_reading,
   }
 }
 
@@ -45,6 +46,12 @@ test "no two responses of a new situation read the same" {
   exam.situations[1].responses.push("g\u{ad}o")
   expect broken_rule(with_exam(), "office", state => state.exams.put("new", exam))
     == "no two responses of a new situation read the same"
+}
+
+test "a new first exam joins topics that read the same" {
+  exam = Exam { ..sample_exam("Fall"), topic_match: :by_label }
+  expect broken_rule(with_exam(), "office", state => state.exams.put("new", exam))
+    == "a new first exam joins topics that read the same"
 }
 
 fn person_named(id: Str, role: Role) -> Participant {
@@ -211,10 +218,11 @@ test "a round repeats a first exam that's closed" {
   before.exams.insert("open", sample_exam("Winter"))
   expect broken_rule(before, "office", state => state.exams.put("new", round)) is none
 
-  match each(0..4) {
+  match each(0..5) {
     0 => round.round_of = each("missing", "open", "round")
     1 => round.agreement_percent = 60
     2 => round.bands = [Band { name: "all", min_score: 0 }]
+    3 => round.topic_match = :by_label
     else => round.situations[0].responses.reverse()
   }
 

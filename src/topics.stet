@@ -1,7 +1,6 @@
 // Results by topic.
 import ./exam { Exam }
 import ./key { Key }
-import ./label { label_key }
 import ./scoring { Marks }
 
 // `situations` are positions in the exam, and `possible` is the points that they're worth.
@@ -24,7 +23,7 @@ pub fn topics_of(exam: Exam, key: Key) -> List<Topic> {
 
   // A topic has just the situations that name it, however they spell it, and each situation is in
   // one topic.
-  spec spelled = exam.situations.map(situation => label_key(situation.topic))
+  spec spelled = exam.situations.map(situation => exam.topic_key(situation.topic))
   claim every topic in result {
     is_group(topic.situations, spelled) and topic.name == exam.situations[topic.situations[0]].topic
   }
@@ -39,7 +38,7 @@ pub fn topics_of(exam: Exam, key: Key) -> List<Topic> {
     topic.possible == topic.situations.sum(at => key[at].counted().size)
   }
 
-  names = exam.situations.map(situation => label_key(situation.topic))
+  names = exam.situations.map(situation => exam.topic_key(situation.topic))
   positions: List<Size> = List.filled_by(key.size, at => at)
   groups = positions.group_by(at => names[at])
   prove names == spelled

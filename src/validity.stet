@@ -63,6 +63,7 @@ spec fn rounds_repeat_their_first(state: State) -> Bool {
         and round.situations == first.situations
         and round.agreement_percent == first.agreement_percent
         and round.bands == first.bands
+        and round.topic_match == first.topic_match
         and state.closings.row(first_id) is some(first_closing)
         and if state.closings.row(round_id) is some(closing) { closing.key == first_closing.key }
     }

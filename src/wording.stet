@@ -3,6 +3,7 @@ import unicode
 
 // Two texts read the same if they have the same key. It ignores case, invisible characters, the
 // kind and amount of white space between words, and whether an i has its dot.
+// Saved exams' topics are grouped by this, so any change needs a new case of `TopicMatch`.
 pub fn reading_key(text: Str) -> Text {
   var visible = ""
   for char in text.chars {
