@@ -2130,3 +2130,37 @@ test "an exam that an older build saved keeps its topics apart, and so do all of
     }
   })
 }
+
+// Returns what this person's paper shows, as in "2 open, not handed in" for two situations.
+fn Person.paper(self) -> Text {
+  paper = @client.get("/paper")
+  expect paper.status() == 200
+  state = if paper.json_at("is_open") == "true" { "open" } else { "closed" }
+  sheet = if paper.json_at("handed_in") == "true" { "handed in" } else { "not handed in" }
+  "{paper.int_at("situations.size")} {state}, {sheet}"
+}
+
+test "a paper has no situations once its exam or round is closed" with scenarios {
+  with_server(() => {
+    first = unanimous_exam(["Safety", "Conduct"])
+    gus = invite(first, "Gus", "applicant")
+    expect gus.paper() == "2 open, not handed in"
+    sitters = [sit_as(first, "Dee", "abc abc"), sit_as(first, "Di", "abc abc", "teacher")]
+    expect close(first).status() == 200
+    for person in sitters { expect person.paper() == "0 closed, handed in" }
+    expect gus.client.get("/paper").body
+      == `{"title":"Spring","name":"Gus","role":"applicant","is_open":false,"handed_in":false,`
+        + `"situations":[]}`
+
+    round = start_round(first)
+    gus_again = invite(round, "Gus", "applicant")
+    expect gus_again.paper() == "2 open, not handed in" and gus.paper() == "0 closed, not handed in"
+    expect close(round).status() == 200
+    for person in [gus, gus_again] { expect person.paper() == "0 closed, not handed in" }
+
+    power_loss()
+    start([])
+    for person in [gus, gus_again] { expect person.paper() == "0 closed, not handed in" }
+    expect office().get(round).int_at("situations.size") == 2
+  })
+}
