@@ -36,7 +36,11 @@ fn show_paper(caller: SignedIn<Text>, request: Request) -> Paper {
 
 fn paper_for(state: State, id: Str, person: Participant) -> Paper {
   // Teachers and applicants have to mean the same response by the same letter.
-  claim state.exams.row(person.exam_id) is some(exam) and shows_exam(result.situations, exam)
+  claim state.exams.row(person.exam_id) is some(exam)
+    and (state.is_closed(person.exam_id) or shows_exam(result.situations, exam))
+
+  // Nobody can study a closed exam or round for a later round, which asks the same.
+  claim if state.is_closed(person.exam_id) { result.situations.is_empty() }
 
   exam = state.exams.get(person.exam_id) else panic("an exam is never removed")
   Paper {

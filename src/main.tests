@@ -1533,6 +1533,10 @@ fn compare_series_with_model(seed: u64) -> List<Drawn> {
     expect all_applicants(shortlist, "&band={band.name.percent_encode()}")
       == drawn.model.shortlist(band.min_score)
 
+    for at, person in drawn.people {
+      expect person.client.get("/paper").int_at("situations.size") == drawn.model.paper_size(at)
+    }
+
     // Whatever the rules for inviting say, nobody has two sheets.
     expect not has_repeat(drawn.model.invited.filter(it => it.words is not none))
   }

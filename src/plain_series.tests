@@ -47,6 +47,11 @@ pub fn PlainSeries.closing_refusal(self, round: Int, leave_out: [Int]) -> Text? 
   if round > 0 and kept.any(it => leave_out.has(it.number)) { "key_is_fixed" } else { none }
 }
 
+// Returns how many situations are shown to whoever holds this invitation.
+pub fn PlainSeries.paper_size(self, at: Int) -> Int {
+  if @rounds[@invited[at].round].is_open { @exam.situations.size } else { 0 }
+}
+
 pub fn PlainSeries.sitting(self, round: Int) -> Sitting {
   var sitting = Sitting { exam: @exam, leave_out: @leave_out }
   for it in @invited {
