@@ -20,6 +20,7 @@
 14. Leaving one situation out doesn't change my points on any other.
 15. A closing that's refused changes nothing.
 16. A request from the office with a query parameter that would be ignored is refused, and changes nothing.
+17. No token of a closed exam or round shows me a situation.
 
 ## Other rules
 - A preference is clear if at least 75% of the teachers who handed in share it. The office may choose 60% to 100% when it creates an exam.
@@ -39,7 +40,7 @@
 - Since İ is an i, a dot above (U+0307) on any form of i is ignored, even with an accent below it. Every other accent counts, and so does a dot on another letter or on top of an accent.
 - Bands' names ignore case and surrounding spaces, but not inner spaces or invisible characters, and ı and İ are letters of their own there. The same goes for the topics of an exam that was saved before topics were matched by how they read, and of its rounds.
 - A topic's score, and its average, are rounded down too. Topics have no bands.
-- Teachers and applicants are never shown a key or a score. Their tokens don't expire, and still show the paper after closing.
+- Teachers and applicants are never shown a key or a score. Their tokens don't expire, and after closing still show whether they handed in.
 - An exam can't be edited, reopened or deleted. A rewritten question goes in a new exam.
 - Lists are in the order in which exams were created, or people were invited. The shortlist goes by score first.
 - An old exam with an invisible title can't have rounds, though they'd have titles of their own. Its participants' names aren't among its texts, so they never stop a round.

@@ -68,7 +68,7 @@ Every route but `GET /healthz` takes a bearer token. An error is `{"error": code
 
 | A teacher's or an applicant's | |
 |-|-|
-| `GET /paper` | The situations, with their responses lettered from `a` |
+| `GET /paper` | The situations, with their responses lettered from `a`. Once the exam or round is closed, `situations` is empty, and the rest of the reply stays |
 | `POST /answers` | Seals `rankings`: for each situation in order, all of its letters, best first. A second sheet gets 409 `already_handed_in`, or `already_done` if it repeats the first's `idempotency-key` header, whatever its rankings |
 
 An exam has 1 to 100 situations, each with a `topic`, a `prompt` of up to 4,000 bytes and 2 to 8 `responses` of up to 1,000. Titles, topics and names have up to 200 bytes. It takes 200 teachers and 5,000 applicants. `agreement_percent` is 60 to 100, and 75 by default. `bands` go from highest to lowest and end at 0, as in `[{"name": "pass", "min_score": 70}, {"name": "fail", "min_score": 0}]`. The default is strong from 85, good from 70, borderline from 55, and low.
@@ -90,7 +90,7 @@ If a situation has a misprint, or its answer was passed around, list its number 
 office "/exams/$exam/close" --json '{"leave_out": [1, 4]}'
 ```
 
-Those situations add nothing to the points earned or possible, in the whole score or in their topics. They're in `needs_rewriting` and the key with the verdict `left_out`, and with the `agreed` and `undecided` that they would have had. One that's circular or divided anyway keeps that verdict. The paper still shows them. If no points remain, the exam closes and nobody has a score. With no body, no `leave_out` or an empty list, nothing is left out.
+Those situations add nothing to the points earned or possible, in the whole score or in their topics. They're in `needs_rewriting` and the key with the verdict `left_out`, and with the `agreed` and `undecided` that they would have had. One that's circular or divided anyway keeps that verdict. A round's paper still shows them. If no points remain, the exam closes and nobody has a score. With no body, no `leave_out` or an empty list, nothing is left out.
 
 Closing is for good, so a slip closes nothing. A number that no situation has, a number that's given twice, or a list of all the situations gets 400 with the field `leave_out`. Any other body that isn't of this form gets 400 too, such as one with a misspelled field.
 
@@ -104,6 +104,7 @@ A round is an exam of its own, with the first exam's situations, `agreement_perc
 
 - Inviting a teacher to a round gets 409 `panel_is_fixed`.
 - An applicant gets 409 `already_invited` if their name reads the same as that of one of the first exam's teachers, anyone who handed in anywhere in the series, or anyone in an open round of it. So someone who missed a closed exam or round may be invited again. Withdrawn people don't count.
+- A closed exam's or round's tokens show no situations, but nothing stops someone from copying a paper while it's open, and every round asks the same.
 - A round takes 5,000 applicants, and a series 20,000 invitations of applicants.
 
 The shortlist's `applicants` come from the first exam and its closed rounds, and equal scores go in the order of invitation. Each is a row of scores, with the `exam` that they sat and their `place`, which is one more than the number of people in the series with a higher score. An unknown band gets 400 with the field `band`. If a round closes between two pages, nobody is repeated, and nobody who was there before is skipped.
@@ -132,7 +133,7 @@ Which texts read the same, and which are blank, is only tested.
 These proofs assume that the data folder began empty, and that only this program has written to it. So data that an older build saved is only tested. They also trust the library that stores the data.
 
 **Proved of today's routes:**
-- Teachers and applicants are shown the same situations and responses, in the order and with the letters by which they're scored.
+- While an exam or a round is open, teachers and applicants are shown the same situations and responses, in the order and with the letters by which they're scored. Once it's closed, their papers have no situations.
 - A participant's first complete sheet for an open exam is accepted, and saved as it was read.
 - A situation that's listed in `leave_out` never counts, whether a first exam or a round is closed. In a first exam, every other situation is as the teachers judged it.
 - A closing is refused if `leave_out` has an unknown number, a repeat or every situation. A first exam's is also refused with fewer than three teachers' sheets, and a round's if it lists a situation that still counts. Otherwise an open exam or round closes.

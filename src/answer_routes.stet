@@ -43,13 +43,14 @@ fn paper_for(state: State, id: Str, person: Participant) -> Paper {
   claim if state.is_closed(person.exam_id) { result.situations.is_empty() }
 
   exam = state.exams.get(person.exam_id) else panic("an exam is never removed")
+  is_open = not state.closings.has(person.exam_id)
   Paper {
     title: exam.title,
     name: person.name,
     role: person.role,
-    is_open: not state.closings.has(person.exam_id),
+    is_open,
     handed_in: state.vault.has_sheet(id, person),
-    situations: paper.questions(exam),
+    situations: if is_open { paper.questions(exam) } else { [] },
   }
 }
 
