@@ -8,7 +8,7 @@ import server/scenarios { Reply, TestClient, anonymous, as_user, power_loss, sta
 import server/two_worlds { Worlds }
 import ./drawn { draw_exam, draw_leave_out, draw_words }
 import ./pasted { draw_blank, draw_spelling, invisibles, near_misses }
-import ./plain_closing { Outcome, PlainSituation, Sitter, Sitting, letters }
+import ./plain_closing { Outcome, PlainBand, PlainExam, PlainSituation, Sitter, Sitting, letters }
 import ./plain_series { Invited, PlainRound, PlainSeries }
 
 const office_token = "the-hiring-office-test-token"
@@ -2166,5 +2166,34 @@ test "a paper has no situations once its exam or round is closed" with scenarios
     start([])
     for person in [gus, gus_again] { expect person.paper() == "0 closed, not handed in" }
     expect office().get(round).int_at("situations.size") == 2
+  })
+}
+
+fn is_bad_band(reply: Reply) -> Bool { reply.status() == 400 and reply.text_at("field") == "band" }
+
+test "the band A+ isn't taken for A" with scenarios {
+  with_server(() => {
+    bands = [("A+", 90), ("A", 60), ("no hire", 0)].map(((name, min_score)) => {
+      PlainBand { name, min_score }
+    })
+
+    situations = [PlainSituation { topic: "Safety", prompt: "Fire", responses: letters[..3] }]
+    exam =
+      create_exam(json.encode(PlainExam { title: "A", agreement_percent: 75, bands, situations }))
+    sit(exam, "teacher", ["abc", "abc", "abc"])
+    for (name, words) in [("Dee", "abc"), ("Eli", "acb"), ("Fay", "cba")] {
+      _ = sit_as(exam, name, words)
+    }
+
+    expect is_refused(shortlist_of(exam, "?band=A+"), "not_closed")
+    expect close(exam).status() == 200
+    for band in ["A+", "%20A", "+"] {
+      reply = shortlist_of(exam, "?band={band}")
+      expect is_bad_band(reply) and reply.text_at("message").contains("%2B")
+    }
+
+    expect places_on(shortlist_of(exam, "?band=A%2B")) == ["Dee 1"]
+    expect places_on(shortlist_of(exam, "?band=a")) == ["Dee 1", "Eli 2"]
+    expect places_on(shortlist_of(exam, "?band=no+hire")) == ["Dee 1", "Eli 2", "Fay 3"]
   })
 }
