@@ -2197,3 +2197,25 @@ test "the band A+ isn't taken for A" with scenarios {
     expect places_on(shortlist_of(exam, "?band=no+hire")) == ["Dee 1", "Eli 2", "Fay 3"]
   })
 }
+
+test "a band's name, escaped or not, never gives another band's shortlist" (seed: u64)
+    with scenarios {
+  with_server(() => {
+    var rng = random.new(seed)
+    var names: List<Text> = ["A", "A+", "A++", "+A", "+A+", "+", "A-", "A +", "A B", "B+B", "B"]
+    rng.shuffle(edit names)
+
+    // One applicant is in each band.
+    bands = List.filled_by(4, at => PlainBand { name: names[at], min_score: 99 - 33 * at })
+    situations = [PlainSituation { topic: "Safety", prompt: "Fire", responses: letters[..3] }]
+    body = json.encode(PlainExam { title: "A", agreement_percent: 75, bands, situations })
+    exam = closed_exam(["abc", "abc", "abc"], ["abc", "acb", "bca", "cba"], body)
+    for at, name in names {
+      escaped = shortlist_of(exam, "?band={name.percent_encode()}")
+      expect if at < 4 { escaped.int_at("applicants.size") == at + 1 } else { is_bad_band(escaped) }
+
+      typed = shortlist_of(exam, "?band={name.replace(" ", "+")}")
+      expect if name.has('+') { is_bad_band(typed) } else { typed.body == escaped.body }
+    }
+  })
+}
