@@ -48,6 +48,7 @@
 - An invitation to a closed round gets `closed`, even a teacher's, and a blank name gets 400 before any 409. A name that's taken gets `already_invited` even if the round or the series is full.
 - A series' 20,000 invitations include the first exam's applicants, and each invitation that was missed, but none that was withdrawn.
 - `?band=` with nothing after it is an unknown band. While the first exam is open, the shortlist gets `not_closed` whatever the band.
+- Only a plain space (U+0020) at an end of `?band=` is refused. Other white space there is ignored. A band that was saved with spaces around its name is asked for without them.
 - A place is as of the page that shows it, so a round that closes between two pages can change the later page's places. Its applicants who belong before that page are seen only by starting again.
 - The seal doesn't end at closing. The office sees the key and the scores, but never a ranking or a count of votes.
 - The key of a small panel may still tell how someone ranked: with three teachers at 75%, each clear comparison is all of theirs. So may an applicant's points on a small topic, as when they earn all of them or none. Leaving situations out makes topics smaller.

@@ -107,7 +107,7 @@ A round is an exam of its own, with the first exam's situations, `agreement_perc
 - A closed exam's or round's tokens show no situations, but nothing stops someone from copying a paper while it's open, and every round asks the same.
 - A round takes 5,000 applicants, and a series 20,000 invitations of applicants.
 
-The shortlist's `applicants` come from the first exam and its closed rounds, and equal scores go in the order of invitation. Each is a row of scores, with the `exam` that they sat and their `place`, which is one more than the number of people in the series with a higher score. An unknown band gets 400 with the field `band`. If a round closes between two pages, nobody is repeated, and nobody who was there before is skipped.
+The shortlist's `applicants` come from the first exam and its closed rounds, and equal scores go in the order of invitation. Each is a row of scores, with the `exam` that they sat and their `place`, which is one more than the number of people in the series with a higher score. An unknown band gets 400 with the field `band`. So does one that begins or ends with a space, since a `+` in an address means a space: ask for `A+` as `?band=A%2B`. If a round closes between two pages, nobody is repeated, and nobody who was there before is skipped.
 
 ## What's proved, and what isn't
 

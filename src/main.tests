@@ -1322,7 +1322,7 @@ test "the shortlist can be cut at a band, which keeps those above it too" with s
   with_server(() => {
     Series { first, autumn, winter } = series_in_winter()
     exam = each(first, autumn, winter)
-    for band in ["GOOD", "%20good%20", "borderline"] {
+    for band in ["GOOD", "%09good%C2%A0", "borderline"] {
       expect places_on(shortlist_of(exam, "?band={band}")) == ["Dee 1", "Ivy 1", "Eli 3", "Hal 3"]
     }
 
@@ -1332,7 +1332,7 @@ test "the shortlist can be cut at a band, which keeps those above it too" with s
     next = shortlist_of(exam, "?band=good&limit=3").text_at("next")
     expect places_on(shortlist_of(exam, "?band=good&from={next}")) == ["Hal 3"]
 
-    for band in ["great", "good%E2%80%8B", ""] {
+    for band in ["great", "good%E2%80%8B", "", "%20good%20"] {
       reply = shortlist_of(exam, "?band={band}")
       expect reply.status() == 400 and reply.text_at("field") == "band"
     }

@@ -86,6 +86,12 @@ fn candidate(
 }
 
 fn min_score_of(bands: Bands, name: Str) -> Score {
+  // A + in an address arrives as a space, which `label_key` would drop, so A+ would match A.
+  if name.starts_with(" ") or name.ends_with(" ") {
+    problem = error.bad_request("must not begin or end with a space, so write a plus as %2B")
+    fail error.with_field(problem, "band")
+  }
+
   wanted = label_key(name)
   bands.first_where(band => label_key(band.name) == wanted)?.min_score
     else fail error.with_field(error.bad_request("must be one of the exam's bands"), "band")
