@@ -1,7 +1,7 @@
 # Notes
 
 ## Open questions
-- What should the office do about a situation that's spoiled after the first exam has closed? The ticket on leaving situations out doesn't say whether a round may. If it did, the same rankings would score differently within one shortlist, against rule 10. So a round's closing gets 409 `key_is_fixed` if it lists a situation that still counts, and only a new exam is rid of that situation.
+- Should an exam be refused if two of its bands differ only in a plus or a space inside their names? With both `A+B` and `A B`, `?band=A+B` gives `A B`, just as `?band=no+hire` gives `no hire`. `?band=A%2BB` gives the other. The ticket on `A+` refuses only a space at either end, so such an exam is accepted.
 
 ## Rules that must always hold
 1. I never lose points on a comparison that the teachers didn't clearly agree about.

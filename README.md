@@ -94,7 +94,7 @@ Those situations add nothing to the points earned or possible, in the whole scor
 
 Closing is for good, so a slip closes nothing. A number that no situation has, a number that's given twice, or a list of all the situations gets 400 with the field `leave_out`. Any other body that isn't of this form gets 400 too, such as one with a misspelled field.
 
-An exam's rounds leave out what it did. A round can't leave out more, since a whole series is scored by one key: listing a situation that still counts gets 409 `key_is_fixed`, and the round stays open.
+An exam's rounds leave out what it did. A round can't leave out more, since a whole series is scored by one key: listing a situation that still counts gets 409 `key_is_fixed`, and the round stays open. A situation that's spoiled after the first closing needs a new exam.
 
 ## Rounds and the shortlist
 
