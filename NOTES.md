@@ -1,8 +1,5 @@
 # Notes
 
-## Open questions
-- Should an exam be refused if two of its bands differ only in a plus or a space inside their names? With both `A+B` and `A B`, `?band=A+B` gives `A B`, just as `?band=no+hire` gives `no hire`. `?band=A%2BB` gives the other. The ticket on `A+` refuses only a space at either end, so such an exam is accepted.
-
 ## Rules that must always hold
 1. I never lose points on a comparison that the teachers didn't clearly agree about.
 2. No applicant's answers change the key, mine included.
@@ -48,6 +45,7 @@
 - An invitation to a closed round gets `closed`, even a teacher's, and a blank name gets 400 before any 409. A name that's taken gets `already_invited` even if the round or the series is full.
 - A series' 20,000 invitations include the first exam's applicants, and each invitation that was missed, but none that was withdrawn.
 - `?band=` with nothing after it is an unknown band. While the first exam is open, the shortlist gets `not_closed` whatever the band.
+- An exam may have both the bands `A+B` and `A B`. `?band=A+B` then gives `A B`, and `?band=A%2BB` gives the other.
 - Only a plain space (U+0020) at an end of `?band=` is refused. Other white space there is ignored. A band that was saved with spaces around its name is asked for without them.
 - A place is as of the page that shows it, so a round that closes between two pages can change the later page's places. Its applicants who belong before that page are seen only by starting again.
 - The seal doesn't end at closing. The office sees the key and the scores, but never a ranking or a count of votes.
