@@ -1,5 +1,5 @@
 // These tests run the real server on a simulated network, disk and clock.
-import json
+import json { Json }
 import random { Rng }
 import tasks
 import server/access_test { Customer }
@@ -55,10 +55,31 @@ test "an exam that can't be given is refused, with the field at fault" with scen
   })
 }
 
+fn situation(
+  topic: Str = "Safety",
+  responses: List<Text> = ["Leave", "Phone", "Wait"],
+) -> PlainSituation {
+  PlainSituation { topic, prompt: "What now?", responses }
+}
+
+// An exam to send. A setting that's none is left out, so that it gets its default.
+data Draft is Json {
+  title: Text = "Spring",
+  agreement_percent: Int? = none,
+  bands: List<PlainBand>? = none,
+  situations: List<PlainSituation> = [situation()],
+}
+
+fn Draft.body(self) -> Text { json.encode(self) }
+
 // An exam with a situation for each of these lists of responses.
 fn exam_with_responses(lists: [List<Text>]) -> Text {
-  situations = lists.map(responses => PlainSituation { topic: "Safety", prompt: "Fire", responses })
-  json.object().put("title", "Spring hiring").put("situations", situations).finish()
+  Draft { situations: lists.map(responses => situation(responses: responses)) }.body()
+}
+
+// An exam with a situation for each of these topics.
+fn exam_with_topics(topics: [Text]) -> Text {
+  Draft { situations: topics.map(topic => situation(topic)) }.body()
 }
 
 // Returns the field and the message with which this exam is refused.
@@ -404,11 +425,13 @@ test "a sheet that races with its owner's withdrawal isn't kept" with scenarios 
 // On `exam_json`, these are unanimous, then clear only that a is best, and then divided.
 const panel = ["abc abc abc", "abc abc cab", "abc acb abc", "abc acb cab"]
 
-// Invites someone for each sheet, and has them hand it in.
-fn sit(exam: Str, role: Str, sheets: [Str]) {
-  for at, sheet in sheets {
-    expect invite(exam, "{role} {at}", role).hand_in(sheet).status() == 204
-  }
+// Returns the path of an exam to which a teacher or an applicant has handed in each of these
+// sheets.
+fn open_exam(teachers: [Str], applicants: [Str] = [], body: Str = exam_json) -> Text {
+  exam = create_exam(body)
+  for at, sheet in teachers { _ = sit(exam, "teacher {at}", sheet, "teacher") }
+  for at, sheet in applicants { _ = sit(exam, "applicant {at}", sheet) }
+  exam
 }
 
 fn close(exam: Str, body: Str = "") -> Reply { office().post("{exam}/close", body) }
@@ -416,10 +439,8 @@ fn close(exam: Str, body: Str = "") -> Reply { office().post("{exam}/close", bod
 test "closing needs three teachers' sheets, whoever else is invited or has handed in"
     with scenarios {
   with_server(() => {
-    exam = create_exam()
-    sit(create_exam(), "teacher", panel)
-    sit(exam, "teacher", panel[..2])
-    sit(exam, "applicant", panel)
+    exam = open_exam(panel[..2], panel)
+    _ = open_exam(panel)
     third = invite(exam, "third", "teacher")
     expect close(exam).text_at("error") == "too_few_teachers"
     expect office().get(exam).json_at("is_open") == "true"
@@ -434,8 +455,7 @@ test "closing needs three teachers' sheets, whoever else is invited or has hande
 
 test "a closed exam refuses every change" with scenarios {
   with_server(() => {
-    exam = create_exam()
-    sit(exam, "teacher", panel)
+    exam = open_exam(panel)
     late = invite(exam, "late", each("teacher", "applicant"))
     expect close(exam).status() == 200
     expect late.client.get("/paper").json_at("is_open") == "false"
@@ -450,19 +470,15 @@ test "a closed exam refuses every change" with scenarios {
   })
 }
 
-// Returns the path of an exam that these teachers and applicants took.
 fn closed_exam(teachers: [Str], applicants: [Str], body: Str = exam_json) -> Text {
-  exam = create_exam(body)
-  sit(exam, "teacher", teachers)
-  sit(exam, "applicant", applicants)
+  exam = open_exam(teachers, applicants, body)
   expect close(exam).status() == 200
   exam
 }
 
 test "there's no key until closing, and then it has what the teachers agreed on" with scenarios {
   with_server(() => {
-    exam = create_exam()
-    sit(exam, "teacher", panel)
+    exam = open_exam(panel)
     for page in ["key", "report", "scores"] {
       expect office().get("{exam}/{page}").text_at("error") == "not_closed"
     }
@@ -504,9 +520,7 @@ test "circular and divided situations are listed for rewriting" with scenarios {
 
 test "each applicant who handed in gets a score, a band and results by topic" with scenarios {
   with_server(() => {
-    exam = create_exam()
-    sit(exam, "teacher", panel)
-    sit(exam, "applicant", ["abc acb cba", "bac cab abc", "abc cba abc", "cba cba abc"])
+    exam = open_exam(panel, ["abc acb cba", "bac cab abc", "abc cba abc", "cba cba abc"])
     _ = invite(exam, "absent", "applicant")
     expect close(exam).status() == 200
 
@@ -655,10 +669,8 @@ test "the model's exams reach every verdict, no score at all, and a second page"
 
 test "a sheet that races with the closing is either counted or refused" with scenarios {
   with_server(() => {
-    exam = create_exam()
-
     // A fourth vote for a over b would make that clear in the first situation.
-    sit(exam, "teacher", ["abc abc abc", "abc abc abc", "bac abc abc"])
+    exam = open_exam(["abc abc abc", "abc abc abc", "bac abc abc"])
     late = [invite(exam, "ann", "teacher"), invite(exam, "bo", "applicant")]
     statuses = simulate(only: [], () => tasks.map_index(4, at => {
       if at < 2 { late[at].hand_in("abc abc abc").status() } else { close(exam).status() }
@@ -677,9 +689,7 @@ test "whatever fails, an acknowledged sheet is scored and a closing is whole or 
     with scenarios {
   set_time_limit(120s)
   with_server(() => {
-    exam = create_exam()
-    sit(exam, "teacher", panel)
-    sit(exam, "applicant", ["bac cab abc"])
+    exam = open_exam(panel, ["bac cab abc"])
     ann = invite(exam, "ann", "applicant")
     (handed_in, closed) = simulate(() => (ann.hand_in("abc abc abc"), close(exam)))
 
@@ -716,9 +726,7 @@ test "no reply tells how a teacher ranked, before closing or after" with scenari
   with_server(() => {
     // The other four are enough for every comparison, so the fifth can't change the key.
     shown = ["abc abc abc", "cba bca acb"].map(sheet => {
-      exam = create_exam()
-      sit(exam, "teacher", List.filled(4, "abc abc abc"[..]))
-      sit(exam, "applicant", ["bac abc cab"])
+      exam = open_exam(List.filled(4, "abc abc abc"[..]), ["bac abc cab"])
       ann = invite(exam, "ann", "teacher")
       expect ann.hand_in(sheet).status() == 204
       while_open = all_that_shows(exam, ann)
@@ -739,8 +747,7 @@ fn is_logged_id(word: Str) -> Bool {
 // Returns what's logged, without its ids, for a whole exam at which Ann and the teachers rank so.
 fn log_of_sitting(teachers_sheet: Str, anns_sheet: Str) -> List<Text> {
   since = scenarios.checkpoint()
-  exam = create_exam()
-  sit(exam, "teacher", List.filled(3, teachers_sheet))
+  exam = open_exam(List.filled(3, teachers_sheet))
   (ann, bo) = (invite(exam, "ann", "applicant"), invite(exam, "bo", "teacher"))
   for malformed in ["{anns_sheet}z", "{anns_sheet}d", "{anns_sheet} abc"] {
     expect ann.hand_in(malformed).status() == 400
@@ -807,9 +814,7 @@ test "while an exam is open, no reply or refusal depends on what someone ranked"
   // A closing that succeeds is meant to tell, since Ann's sheet changes the key or her score.
   except: List<Str> = if teachers == 3 { ["POST /exams/:exam_id/close"] } else { [] }
   two_worlds.run(with_server, worlds => {
-    exam = create_exam()
-    sit(exam, "teacher", panel[..teachers])
-    sit(exam, "applicant", ["bac abc cab"])
+    exam = open_exam(panel[..teachers], ["bac abc cab"])
     _ = hand_in_secretly(edit worlds, exam, role, opposite_sheets)
     if teachers < 3 { expect close(exam).status() == 409 }
     expect send_round(exam).status() == 409
@@ -823,9 +828,7 @@ test "after closing, a sheet shows only through the key and the points" with sce
   // earns the same points in each situation, but on different comparisons.
   (role, sheets) = each(("teacher", opposite_sheets), ("applicant", ("bac bac abc", "acb cab cba")))
   two_worlds.run(with_server, worlds => {
-    exam = create_exam()
-    sit(exam, "teacher", panel)
-    sit(exam, "applicant", ["bac abc cab"])
+    exam = open_exam(panel, ["bac abc cab"])
     ann = hand_in_secretly(edit worlds, exam, role, sheets)
     expect close(exam).status() == 200
     expect office().delete(ann.path).status() == 409
@@ -837,9 +840,7 @@ test "a withdrawn person's sheet leaves no trace, even in the results" with scen
   set_time_limit(5m)
   role = each("teacher", "applicant")
   two_worlds.run(with_server, worlds => {
-    exam = create_exam()
-    sit(exam, "teacher", panel[..3])
-    sit(exam, "applicant", ["bac abc cab"])
+    exam = open_exam(panel[..3], ["bac abc cab"])
     ann = hand_in_secretly(edit worlds, exam, role, opposite_sheets)
     expect office().delete(ann.path).status() == 204
     expect close(exam).status() == 200
@@ -862,9 +863,8 @@ fn set_up_customer(name: Str) -> Customer {
     .replace("Spring", name)
     .replace(`"title"`, `"agreement_percent":66,"title"`)
   round = start_round(closed_exam(panel[..3], panel[..1], body), "{name} round")
-  latecomer = sit_as(round, "{name} latecomer", "cab abc abc")
-  exam = create_exam(body)
-  sit(exam, "teacher", panel[..3])
+  latecomer = sit(round, "{name} latecomer", "cab abc abc")
+  exam = open_exam(panel[..3], body: body)
   (teacher, applicant) =
     (invite(exam, "{name} teacher", "teacher"), invite(exam, "{name} applicant", "applicant"))
   expect teacher.hand_in("abc acb cab").status() == 204
@@ -873,8 +873,7 @@ fn set_up_customer(name: Str) -> Customer {
   spare = invite(exam, "{name} spare", "teacher")
 
   // This comes last, so that it can be tried as each of the people above.
-  spoiled = create_exam(body)
-  sit(spoiled, "teacher", panel[..3])
+  spoiled = open_exam(panel[..3], body: body)
   expect close(spoiled, leaving_out([2])).status() == 200
   Customer {
     people: [teacher.client, applicant.client, undecided.client, latecomer.client],
@@ -970,7 +969,7 @@ fn start_round(exam: Str, title: Str = "Autumn") -> Text {
 }
 
 // Invites this person, and has them hand in.
-fn sit_as(exam: Str, name: Str, words: Str, role: Str = "applicant") -> Person {
+fn sit(exam: Str, name: Str, words: Str, role: Str = "applicant") -> Person {
   person = invite(exam, name, role)
   expect person.hand_in(words).status() == 204
   person
@@ -983,11 +982,11 @@ data FirstExam { path: Text, dee: Person, fay: Person }
 fn first_exam() -> FirstExam {
   path = create_exam(exam_json.replace(`"Safety","prompt":"A pupil`, `"Conduct","prompt":"A pupil`))
   for (name, words) in [("Ann Lee", "abc abc abc"), ("Bo", "abc abc bca"), ("Cy", "abc acb cab")] {
-    _ = sit_as(path, name, words, "teacher")
+    _ = sit(path, name, words, "teacher")
   }
 
-  dee = sit_as(path, "Dee", "abc acb cba")
-  _ = sit_as(path, "Eli", "bac abc abc")
+  dee = sit(path, "Dee", "abc acb cba")
+  _ = sit(path, "Eli", "bac abc abc")
   _ = invite(path, "Gus", "teacher")
   FirstExam { path, dee, fay: invite(path, "Fay", "applicant") }
 }
@@ -1056,9 +1055,7 @@ test "a round repeats the first exam, even if it's started from another round" w
   })
 }
 
-fn exam_without_points() -> Text {
-  closed_exam(["abc", "bca", "cab"], ["abc"], exam_with_responses([["Leave", "Phone", "Wait"]]))
-}
+fn exam_without_points() -> Text { closed_exam(["abc", "bca", "cab"], ["abc"], Draft {}.body()) }
 
 test "an exam with no points to earn has no rounds" with scenarios {
   with_server(() => {
@@ -1090,7 +1087,7 @@ fn results_of(exam: Str) -> List<Text> {
 fn autumn_round(first: Str) -> Text {
   round = start_round(first)
   for (name, words) in [("Hal", "bac abc abc"), ("Fay", "cba bac abc"), ("Ivy", "abc abc abc")] {
-    _ = sit_as(round, name, words)
+    _ = sit(round, name, words)
   }
 
   round
@@ -1175,7 +1172,7 @@ test "a name in one round is refused in another, unless it's withdrawn or misses
     jo = invite(autumn, "Jo", "applicant")
     expect is_already_invited(send_invitation(winter, "Jo", "applicant"))
     expect jo.hand_in("cba cba cba").status() == 204 and office().delete(jo.path).status() == 204
-    _ = sit_as(winter, "Jo", "abc abc abc")
+    _ = sit(winter, "Jo", "abc abc abc")
 
     _ = invite(autumn, "Lou", "applicant")
     expect close(autumn).status() == 200
@@ -1257,8 +1254,8 @@ fn series_in_winter() -> Series {
   first = closed_first_exam().path
   autumn = autumn_round(first)
   winter = start_round(autumn, "Winter")
-  _ = sit_as(winter, "Jo", "abc abc abc")
-  _ = sit_as(winter, "Kit", "acb bac abc")
+  _ = sit(winter, "Jo", "abc abc abc")
+  _ = sit(winter, "Kit", "acb bac abc")
   expect close(autumn).status() == 200
   Series { first, autumn, winter }
 }
@@ -1281,7 +1278,7 @@ test "equal scores go in the order of invitation, and not that of their rounds" 
     first = closed_exam(panel, [])
     rounds = [start_round(first), start_round(first)]
     for (at, name) in [(1, "Zed"), (0, "Yan"), (1, "Xia")] {
-      _ = sit_as(rounds[at], name, "abc abc abc")
+      _ = sit(rounds[at], name, "abc abc abc")
     }
 
     for round in rounds { expect close(round).status() == 200 }
@@ -1375,7 +1372,7 @@ test "a closed exam that an older build saved has rounds and a shortlist" with s
       expect is_already_invited(send_invitation(round, name, "applicant"))
     }
 
-    _ = sit_as(round, "Fay", "acb")
+    _ = sit(round, "Fay", "acb")
     expect close(round).int_at("teachers") == 3
     power_loss()
     start([])
@@ -1616,15 +1613,10 @@ const spoiled_panel = ["abc abc abc cba", "abc abc bca cba", "abc acb cab cba"]
 // Returns an open exam of four situations, which are worth 3, 2, 0 and 3 points once all of
 // `spoiled_panel` have handed in. Dee, Eli and Fay each earn 5 of those.
 fn spoiled_exam(teachers: [Str] = spoiled_panel) -> Text {
-  situations = ["Safety", "Conduct", "Conduct", "Conduct"].map(topic => {
-    PlainSituation { topic, prompt: "What now?", responses: ["Leave", "Phone", "Wait"] }
-  })
-
-  exam = create_exam(json.object().put("title", "Spring").put("situations", situations).finish())
-  sit(exam, "teacher", teachers)
-  _ = sit_as(exam, "Dee", "abc acb cba abc")
-  _ = sit_as(exam, "Eli", "cba abc abc cba")
-  _ = sit_as(exam, "Fay", "bac bac abc cab")
+  exam = open_exam(teachers, body: exam_with_topics(["Safety", "Conduct", "Conduct", "Conduct"]))
+  _ = sit(exam, "Dee", "abc acb cba abc")
+  _ = sit(exam, "Eli", "cba abc abc cba")
+  _ = sit(exam, "Fay", "bac bac abc cab")
   exam
 }
 
@@ -1763,7 +1755,7 @@ test "a closing that's refused for too few teachers doesn't keep its list" with 
   with_server(() => {
     exam = spoiled_exam(spoiled_panel[..2])
     expect is_refused(close(exam, leaving_out([1])), "too_few_teachers")
-    _ = sit_as(exam, "third", spoiled_panel[2], "teacher")
+    _ = sit(exam, "third", spoiled_panel[2], "teacher")
     expect close(exam).status() == 200
     expect_nothing_left_out(exam)
   })
@@ -1785,7 +1777,7 @@ fn round_of_spoiled_exam() -> (Text, Text) {
   first = spoiled_exam()
   expect close(first, leaving_out([1])).status() == 200
   round = start_round(first)
-  hal = sit_as(round, "Hal", "abc abc abc cba")
+  hal = sit(round, "Hal", "abc abc abc cba")
   expect hal.client.get("/paper").int_at("situations.size") == 4
   (first, round)
 }
@@ -1869,26 +1861,17 @@ test "whatever fails, a list is saved with its closing or not at all" with scena
   })
 }
 
-// Returns an open exam with a situation for each topic, all of which Ann, Bo and Cy ranked abc.
+// Returns an open exam with a situation for each topic, all of which three teachers ranked abc.
 fn unanimous_exam(topics: [Text]) -> Text {
-  situations = topics.map(topic => {
-    PlainSituation { topic, prompt: "What now?", responses: ["Leave", "Phone", "Wait"] }
-  })
-
-  body = json.object().put("title", "Spring").put("situations", situations).finish()
-  exam = create_exam(body)
-  for name in ["Ann", "Bo", "Cy"] {
-    _ = sit_as(exam, name, "abc ".repeat(topics.size), "teacher")
-  }
-
-  exam
+  sheet = "abc ".repeat(topics.size)
+  open_exam([sheet, sheet, sheet], body: exam_with_topics(topics))
 }
 
 test "a slip in an address closes nothing, and withdraws nobody" with scenarios {
   with_server(() => {
     exam = unanimous_exam(["Safety", "Conduct"])
-    dee = sit_as(exam, "Dee", "cba abc")
-    _ = sit_as(exam, "Eli", "abc abc")
+    dee = sit(exam, "Dee", "cba abc")
+    _ = sit(exam, "Eli", "abc abc")
     for body in ["", leaving_out([2])] {
       expect office().post("{exam}/close?leave_out=1", body).status() == 400
     }
@@ -1903,8 +1886,8 @@ test "a slip in an address closes nothing, and withdraws nobody" with scenarios 
 test "only the office's routes refuse a parameter that they don't take" with scenarios {
   with_server(() => {
     exam = unanimous_exam(["Safety", "Conduct"])
-    dee = sit_as(exam, "Dee", "cba abc")
-    _ = sit_as(exam, "Eli", "abc abc")
+    dee = sit(exam, "Dee", "cba abc")
+    _ = sit(exam, "Eli", "abc abc")
     expect dee.client.post("/answers?x=1", `{"rankings":[]}`).status() == 409
     expect close(exam).status() == 200
     expect scores_of(exam) == ["Dee 3 6 50 low", "Eli 6 6 100 strong"]
@@ -2000,7 +1983,7 @@ test "the office's request works just if its route takes every parameter in its 
 test "a Turkish name in capitals gets no second sitting" with scenarios {
   with_server(() => {
     first = unanimous_exam(["Safety"])
-    _ = sit_as(first, "Ayşe Yılmaz", "cba")
+    _ = sit(first, "Ayşe Yılmaz", "cba")
     expect close(first).status() == 200
 
     round = start_round(first)
@@ -2067,7 +2050,7 @@ test "an old round with a response in two Turkish spellings goes on, but is the 
     with scenarios {
   with_data(old_turkish_texts, () => {
     round = "/exams/0664a4856e202934e47d24dc0a5c1be3"
-    _ = sit_as(round, "Hal", "abc")
+    _ = sit(round, "Hal", "abc")
     expect close(round).status() == 200 and scores_of(round) == ["Hal 3 3 100 strong"]
     expect is_refused(send_round(round), "not_reusable")
   })
@@ -2093,12 +2076,12 @@ fn topic_results(exam: Str) -> List<Text> {
 test "topics that read the same are one, in a new exam and its rounds" with scenarios {
   with_server(() => {
     first = unanimous_exam(twin_topics)
-    paper = sit_as(first, "Dee", twin_topics_sheet).client.get("/paper")
+    paper = sit(first, "Dee", twin_topics_sheet).client.get("/paper")
     expect close(first).status() == 200
     expect scores_of(first) == ["Dee 8 12 66 borderline"]
 
     round = start_round(first)
-    _ = sit_as(round, "Hal", twin_topics_sheet)
+    _ = sit(round, "Hal", twin_topics_sheet)
     expect close(round).status() == 200
     for exam in [first, round] {
       expect topic_results(exam) == ["Sınıf 3 6 50", "Class rules 5 6 83"]
@@ -2121,7 +2104,7 @@ test "an exam that an older build saved keeps its topics apart, and so do all of
 
     rounds = [start_round(closed), start_round(open)]
     for round in rounds {
-      _ = sit_as(round, "Hal", twin_topics_sheet)
+      _ = sit(round, "Hal", twin_topics_sheet)
       expect close(round).status() == 200
     }
 
@@ -2149,7 +2132,7 @@ test "a paper has no situations once its exam or round is closed" with scenarios
     first = unanimous_exam(["Safety", "Conduct"])
     gus = invite(first, "Gus", "applicant")
     expect gus.paper() == "2 open, not handed in"
-    sitters = [sit_as(first, "Dee", "abc abc"), sit_as(first, "Di", "abc abc", "teacher")]
+    sitters = [sit(first, "Dee", "abc abc"), sit(first, "Di", "abc abc", "teacher")]
     expect close(first).status() == 200
     for person in sitters { expect person.paper() == "0 closed, handed in" }
     expect gus.client.get("/paper").body
@@ -2177,12 +2160,9 @@ test "the band A+ isn't taken for A" with scenarios {
       PlainBand { name, min_score }
     })
 
-    situations = [PlainSituation { topic: "Safety", prompt: "Fire", responses: letters[..3] }]
-    exam =
-      create_exam(json.encode(PlainExam { title: "A", agreement_percent: 75, bands, situations }))
-    sit(exam, "teacher", ["abc", "abc", "abc"])
+    exam = open_exam(["abc", "abc", "abc"], body: Draft { bands }.body())
     for (name, words) in [("Dee", "abc"), ("Eli", "acb"), ("Fay", "cba")] {
-      _ = sit_as(exam, name, words)
+      _ = sit(exam, name, words)
     }
 
     expect is_refused(shortlist_of(exam, "?band=A+"), "not_closed")
@@ -2207,8 +2187,7 @@ test "a band's name, escaped or not, never gives another band's shortlist" (seed
 
     // One applicant is in each band.
     bands = List.filled_by(4, at => PlainBand { name: names[at], min_score: 99 - 33 * at })
-    situations = [PlainSituation { topic: "Safety", prompt: "Fire", responses: letters[..3] }]
-    body = json.encode(PlainExam { title: "A", agreement_percent: 75, bands, situations })
+    body = Draft { bands }.body()
     exam = closed_exam(["abc", "abc", "abc"], ["abc", "acb", "bca", "cba"], body)
     for at, name in names {
       escaped = shortlist_of(exam, "?band={name.percent_encode()}")
