@@ -13,8 +13,11 @@ import ./plain_series { Invited, PlainRound, PlainSeries }
 
 const office_token = "the-hiring-office-test-token"
 
-fn with_server(scene: fn()) {
-  scenarios.run(main, settings: ["OFFICE_TOKENS=office:{office_token}"], scene)
+// `folder` is the data that the server starts on.
+fn with_server(folder: [(Str, [u8])] = [], scene: fn()) {
+  paths = folder.map(((name, _)) => "data/{name}")
+  files = List.filled_by(folder.size, at => (paths[at][..], folder[at].1[..]))
+  scenarios.run(main, settings: ["OFFICE_TOKENS=office:{office_token}"], files: files, scene)
 }
 
 fn office() -> TestClient {
@@ -47,8 +50,7 @@ test "an exam that can't be given is refused, with the field at fault" with scen
       (`"title"`, `"agreement_percent":59,"title"`, "agreement_percent"),
       (`"title"`, `"agreement_percent":101,"title"`, "agreement_percent"),
     ] {
-      reply = office().post("/exams", exam_json.replace(from, to))
-      expect reply.status() == 400 and reply.text_at("field") == field
+      expect is_bad_field(office().post("/exams", exam_json.replace(from, to)), field)
     }
 
     expect office().post("/exams", `{"title":"Empty","situations":[]}`).status() == 400
@@ -154,8 +156,7 @@ test "bands have to give every score exactly one name" with scenarios {
       pass_or_fail.replace("fail", "PASS "),
       pass_or_fail.replace("[", `[{"name":"near","min_score":60},`),
     ] {
-      reply = office().post("/exams", exam_with_bands(bands))
-      expect reply.status() == 400 and reply.text_at("field") == "bands"
+      expect is_bad_field(office().post("/exams", exam_with_bands(bands)), "bands")
     }
   })
 }
@@ -226,8 +227,7 @@ test "nobody is invited to an exam twice, in either role" with scenarios {
   with_server(() => {
     exam = create_exam()
     _ = invite(exam, "Ann Lee", "teacher")
-    expect send_invitation(exam, " ann lee", each("teacher", "applicant")).text_at("error")
-      == "already_invited"
+    expect is_already_invited(send_invitation(exam, " ann lee", each("teacher", "applicant")))
     expect send_invitation(create_exam(), "Ann Lee", "teacher").status() == 201
     expect send_invitation("/exams/missing", "Bo", "teacher").status() == 404
   })
@@ -240,6 +240,10 @@ fn names_in(exam: Str) -> List<Text> {
 
 fn is_refused(reply: Reply, code: Str) -> Bool {
   reply.status() == 409 and reply.text_at("error") == code
+}
+
+fn is_bad_field(reply: Reply, field: Str) -> Bool {
+  reply.status() == 400 and reply.text_at("field") == field
 }
 
 fn is_already_invited(reply: Reply) -> Bool { is_refused(reply, "already_invited") }
@@ -314,8 +318,7 @@ test "a text of only white space and invisible characters is refused as blank" w
 
     exam = create_exam(exam_json.replace("Spring hiring", "\u{feff}Spring"))
     expect office().get(exam).text_at("title") == "\u{feff}Spring"
-    reply = send_invitation(exam, "\u{200b}", "teacher")
-    expect reply.status() == 400 and reply.text_at("field") == "name"
+    expect is_bad_field(send_invitation(exam, "\u{200b}", "teacher"), "name")
   })
 }
 
@@ -353,7 +356,7 @@ test "a sheet is handed in once, and goes when its owner is withdrawn" with scen
     ann = invite(exam, "ann", role)
     expect ann.client.get("/paper").json_at("handed_in") == "false"
     expect ann.hand_in("abc abc abc").status() == 204
-    expect ann.hand_in("cba cba cba").text_at("error") == "already_handed_in"
+    expect is_refused(ann.hand_in("cba cba cba"), "already_handed_in")
     expect ann.client.get("/paper").json_at("handed_in") == "true"
     expect office().get("{exam}/participants").json_at("participants.0.handed_in") == "true"
     expect office().get(exam).json_at("{role}s") == `{"invited":1,"handed_in":1}`
@@ -374,7 +377,7 @@ test "repeating a sheet's idempotency key doesn't confirm a guess at the sheet" 
     expect ann.hand_in("bca abc abc").status() == 204
     for guess in ["bca abc abc", "abc abc abc"] {
       reply = ann.hand_in(guess)
-      expect reply.status() == 409 and reply.text_at("error") == "already_done"
+      expect is_refused(reply, "already_done")
     }
   })
 }
@@ -392,8 +395,7 @@ test "a sheet has to rank every response of every situation just once" with scen
       ("aab abc abc", "rankings[0]"),
       ("abz abc abc", "rankings[0][2]"),
     ] {
-      reply = ann.hand_in(words)
-      expect reply.status() == 400 and reply.text_at("field") == field
+      expect is_bad_field(ann.hand_in(words), field)
     }
 
     expect ann.hand_in("abc abc abc").status() == 204
@@ -442,7 +444,7 @@ test "closing needs three teachers' sheets, whoever else is invited or has hande
     exam = open_exam(panel[..2], panel)
     _ = open_exam(panel)
     third = invite(exam, "third", "teacher")
-    expect close(exam).text_at("error") == "too_few_teachers"
+    expect is_refused(close(exam), "too_few_teachers")
     expect office().get(exam).json_at("is_open") == "true"
 
     expect third.hand_in("abc abc abc").status() == 204
@@ -465,7 +467,7 @@ test "a closed exam refuses every change" with scenarios {
       send_invitation(exam, "later", "applicant"),
       close(exam),
     ] {
-      expect reply.status() == 409 and reply.text_at("error") == "closed"
+      expect is_refused(reply, "closed")
     }
   })
 }
@@ -480,7 +482,7 @@ test "there's no key until closing, and then it has what the teachers agreed on"
   with_server(() => {
     exam = open_exam(panel)
     for page in ["key", "report", "scores"] {
-      expect office().get("{exam}/{page}").text_at("error") == "not_closed"
+      expect is_refused(office().get("{exam}/{page}"), "not_closed")
     }
 
     expect close(exam).status() == 200
@@ -626,7 +628,7 @@ fn compare_with_model(seed: u64) -> List<Outcome> {
     if rng.below(8) == 0 {
       expect office().delete(person.path).status() == 204
     } else {
-      sitters.push(Sitter { id: person.path.cut_last('/').1 else "", name, words })
+      sitters.push(Sitter { id: id_in(person.path), name, words })
     }
   }
 
@@ -899,16 +901,8 @@ const old_data = embed "../test/old_data/"
 const old_open_exam = "/exams/0664a2a5fb209002eaf57edec2642a01"
 const old_closed_exam = "/exams/0664a2a5fb5f1091078d4352dd310fa0"
 
-fn with_old_data(scene: fn()) { with_data(old_data, scene) }
-
-fn with_data(folder: [(Str, [u8])], scene: fn()) {
-  paths = folder.map(((name, _)) => "data/{name}")
-  files = List.filled_by(folder.size, at => (paths[at][..], folder[at].1[..]))
-  scenarios.run(main, settings: ["OFFICE_TOKENS=office:{office_token}"], files: files, scene)
-}
-
 test "an open exam that an older build saved still takes answers and closes" with scenarios {
-  with_old_data(() => {
+  with_server(old_data, () => {
     exam = old_open_exam
     expect office().get(exam).text_at("title") == "\u{200b}"
     expect names_in(exam) == ["Ann Lee", "Ann  Lee", "Bo", "Dee"]
@@ -934,7 +928,7 @@ test "an open exam that an older build saved still takes answers and closes" wit
 const old_replies = embed "../test/old_replies/"
 
 test "a closed exam that an older build saved has the same key, scores and report" with scenarios {
-  with_old_data(() => {
+  with_server(old_data, () => {
     expect old_replies.size == 3
     for (name, body) in old_replies {
       expect office().get("{old_closed_exam}/{name.trim_suffix(".json")}").bytes() == body
@@ -943,7 +937,7 @@ test "a closed exam that an older build saved has the same key, scores and repor
 }
 
 test "a name that an older build saved twice is taken until both are withdrawn" with scenarios {
-  with_old_data(() => {
+  with_server(old_data, () => {
     exam = old_open_exam
     for _ in ["Ann Lee", "Ann  Lee"] {
       expect is_already_invited(send_invitation(exam, "Ann Lee", "teacher"))
@@ -1005,8 +999,7 @@ test "only the office starts a round, with a title alone, once the first exam is
     expect close(first).status() == 200
 
     for title in ["\u{200b}", " ", "x".repeat(201)] {
-      reply = send_round(first, title)
-      expect reply.status() == 400 and reply.text_at("field") == "title"
+      expect is_bad_field(send_round(first, title), "title")
     }
 
     expect office().post("{first}/rounds", `{"title":"Easy","agreement_percent":60}`).status()
@@ -1330,8 +1323,7 @@ test "the shortlist can be cut at a band, which keeps those above it too" with s
     expect places_on(shortlist_of(exam, "?band=good&from={next}")) == ["Hal 3"]
 
     for band in ["great", "good%E2%80%8B", "", "%20good%20"] {
-      reply = shortlist_of(exam, "?band={band}")
-      expect reply.status() == 400 and reply.text_at("field") == "band"
+      expect is_bad_field(shortlist_of(exam, "?band={band}"), "band")
     }
   })
 }
@@ -1348,7 +1340,7 @@ test "a score that's just at a band's min_score makes that band's shortlist" wit
 test "an unknown band isn't looked at until the first exam is closed" with scenarios {
   with_server(() => {
     expect is_refused(shortlist_of(create_exam(), "?band=great"), "not_closed")
-    expect shortlist_of(exam_without_points(), "?band=great").text_at("field") == "band"
+    expect is_bad_field(shortlist_of(exam_without_points(), "?band=great"), "band")
   })
 }
 
@@ -1360,7 +1352,7 @@ const old_doubled_exam = "/exams/0664a305eb664046ae66e95ab3a6ce99"
 const old_untitled_exam = "/exams/0664a305eba0d8986e0757a3ab8b569d"
 
 test "a closed exam that an older build saved has rounds and a shortlist" with scenarios {
-  with_data(old_first_exams, () => {
+  with_server(old_first_exams, () => {
     first = old_sound_exam
     before = results_of(first)
     expect places_on(shortlist_of(first)) == ["Eli 1", "Dee  Roy 2"]
@@ -1382,7 +1374,7 @@ test "a closed exam that an older build saved has rounds and a shortlist" with s
 }
 
 test "an old exam whose texts would now be refused has a shortlist, but no rounds" with scenarios {
-  with_data(old_first_exams, () => {
+  with_server(old_first_exams, () => {
     expect is_refused(send_round(old_doubled_exam), "not_closed")
     expect close(old_doubled_exam).status() == 200
     for exam in [old_doubled_exam, old_untitled_exam] {
@@ -1394,7 +1386,7 @@ test "an old exam whose texts would now be refused has a shortlist, but no round
 
 test "an old exam's bands can be asked for, even if they're invisible or read the same"
     with scenarios {
-  with_old_data(() => {
+  with_server(old_data, () => {
     expect is_refused(send_round(old_closed_exam), "not_reusable")
     listed = ["pass", "pass%E2%80%8B", "%E2%80%8B"].map(band => {
       shortlist_of(old_closed_exam, "?band={band}").int_at("applicants.size")
@@ -1643,9 +1635,20 @@ fn rewrites_of(exam: Str) -> List<Text> {
   })
 }
 
+// These three check how a `spoiled_exam()` was closed.
 fn expect_nothing_left_out(exam: Str) {
   expect verdicts_of(exam) == ["kept", "kept", "divided", "kept"]
   expect scores_of(exam) == ["Dee", "Eli", "Fay"].map(name => "{name} 5 8 62 borderline")
+}
+
+fn expect_first_left_out(exam: Str) {
+  expect verdicts_of(exam) == ["left_out", "kept", "divided", "kept"]
+  expect scores_of(exam) == ["Dee 2 5 40 low", "Eli 5 5 100 strong", "Fay 3 5 60 borderline"]
+}
+
+fn expect_last_left_out(exam: Str) {
+  expect verdicts_of(exam) == ["kept", "kept", "divided", "left_out"]
+  expect scores_of(exam) == ["Dee 5 5 100 strong", "Eli 2 5 40 low", "Fay 3 5 60 borderline"]
 }
 
 test "with no body, no list or an empty one, a closing leaves nothing out" with scenarios {
@@ -1661,8 +1664,7 @@ test "a situation that's left out counts for nobody and needs rewriting, for goo
     exam = spoiled_exam()
     closed = close(exam, `{"leave_out": [1]}`)
     expect closed.int_at("teachers") == 3 and closed.int_at("applicants") == 3
-    expect verdicts_of(exam) == ["left_out", "kept", "divided", "kept"]
-    expect scores_of(exam) == ["Dee 2 5 40 low", "Eli 5 5 100 strong", "Fay 3 5 60 borderline"]
+    expect_first_left_out(exam)
     expect rewrites_of(exam) == ["1 left_out", "3 divided"]
     expect places_on(shortlist_of(exam)) == ["Eli 1", "Fay 2", "Dee 3"]
 
@@ -1688,8 +1690,7 @@ test "situations are left out in any order, and a divided one keeps its verdict"
   with_server(() => {
     exam = spoiled_exam()
     expect close(exam, leaving_out([4, 3])).status() == 200
-    expect verdicts_of(exam) == ["kept", "kept", "divided", "left_out"]
-    expect scores_of(exam) == ["Dee 5 5 100 strong", "Eli 2 5 40 low", "Fay 3 5 60 borderline"]
+    expect_last_left_out(exam)
     expect rewrites_of(exam) == ["3 divided", "4 left_out"]
     report = office().get("{exam}/report")
     expect [0, 1].map(at => report.int_at("topics.{at}.average_score")) == [55, 83]
@@ -1707,10 +1708,6 @@ test "if what's left has no points, the exam closes and nobody has a score" with
   })
 }
 
-fn is_bad_list(reply: Reply) -> Bool {
-  reply.status() == 400 and reply.text_at("field") == "leave_out"
-}
-
 test "a slip in a closing's body closes nothing" with scenarios {
   with_server(() => {
     exam = spoiled_exam()
@@ -1725,7 +1722,9 @@ test "a slip in a closing's body closes nothing" with scenarios {
       [1, 2, 3, 4],
       [4, 3, 2, 1],
     ]
-    for numbers in lists { expect is_bad_list(close(exam, leaving_out(numbers))) }
+    for numbers in lists {
+      expect is_bad_field(close(exam, leaving_out(numbers)), "leave_out")
+    }
 
     for body in [
       `{"leave_out": 1}`,
@@ -1768,7 +1767,7 @@ test "a body's form is looked at first, and its numbers once the exam is known t
     for exam in ["/exams/missing", closed] { expect close(exam, "[1]").status() == 400 }
     expect close("/exams/missing", leaving_out([9])).status() == 404
     expect is_refused(close(closed, leaving_out([9])), "closed")
-    expect is_bad_list(close(create_exam(), leaving_out([9])))
+    expect is_bad_field(close(create_exam(), leaving_out([9])), "leave_out")
   })
 }
 
@@ -1799,9 +1798,9 @@ test "a round can't leave out a situation that counts in its series" with scenar
     before = results_of(first)
     expect is_refused(close(round, leaving_out([2])), "key_is_fixed")
     expect is_refused(close(round, leaving_out([1, 3, 4])), "key_is_fixed")
-    expect is_bad_list(close(round, leaving_out([2, 5])))
-    expect is_bad_list(close(round, leaving_out([1, 1])))
-    expect is_bad_list(close(round, leaving_out([1, 2, 3, 4])))
+    expect is_bad_field(close(round, leaving_out([2, 5])), "leave_out")
+    expect is_bad_field(close(round, leaving_out([1, 1])), "leave_out")
+    expect is_bad_field(close(round, leaving_out([1, 2, 3, 4])), "leave_out")
 
     expect office().get(round).json_at("is_open") == "true"
     expect close(round).status() == 200
@@ -1814,23 +1813,12 @@ const old_spoiled_data = embed "../test/old_spoiled_exam/"
 const old_spoiled_exam = "/exams/0664a37c951d90385d750f570d3b88dd"
 
 test "an open exam that an older build saved can have a situation left out" with scenarios {
-  with_data(old_spoiled_data, () => {
+  with_server(old_spoiled_data, () => {
     expect close(old_spoiled_exam, leaving_out([1])).status() == 200
     power_loss()
     start([])
-    expect_left_out(old_spoiled_exam, 1)
+    expect_first_left_out(old_spoiled_exam)
   })
-}
-
-// Checks that `spoiled_exam()` was closed without just this situation, which is its first or last.
-fn expect_left_out(exam: Str, number: Int) {
-  if number == 1 {
-    expect verdicts_of(exam) == ["left_out", "kept", "divided", "kept"]
-    expect scores_of(exam) == ["Dee 2 5 40 low", "Eli 5 5 100 strong", "Fay 3 5 60 borderline"]
-  } else {
-    expect verdicts_of(exam) == ["kept", "kept", "divided", "left_out"]
-    expect scores_of(exam) == ["Dee 5 5 100 strong", "Eli 2 5 40 low", "Fay 3 5 60 borderline"]
-  }
 }
 
 test "of closings that are sent at once, only the list of the one that's accepted counts"
@@ -1842,7 +1830,7 @@ test "of closings that are sent at once, only the list of the one that's accepte
     })
 
     expect statuses[..2].sorted() == [200, 409] and statuses[2] is 400 | 409
-    expect_left_out(exam, if statuses[0] == 200 { 1 } else { 4 })
+    if statuses[0] == 200 { expect_first_left_out(exam) } else { expect_last_left_out(exam) }
   })
 }
 
@@ -1856,7 +1844,7 @@ test "whatever fails, a list is saved with its closing or not at all" with scena
       expect close(exam).status() == 200
       expect_nothing_left_out(exam)
     } else {
-      expect_left_out(exam, 1)
+      expect_first_left_out(exam)
     }
   })
 }
@@ -1970,7 +1958,7 @@ test "the office's request works just if its route takes every parameter in its 
       ] {
         reply = office().call(method, "{other}?{slipped}", body)
         expect reply.status() == 400
-        expect name.is_empty() or reply.text_at("field") == name
+        expect name.is_empty() or is_bad_field(reply, name)
       }
 
       expect anonymous().call(method, "{path}?{slipped}", body).status() == 401
@@ -2019,7 +2007,7 @@ fn hand_in_with(token: Str, words: Str) {
 }
 
 test "a Turkish name that an older build saved is taken in capitals too" with scenarios {
-  with_data(old_turkish_texts, () => {
+  with_server(old_turkish_texts, () => {
     exam = "/exams/0664a4856e00ea72bf7225ce22763e2b"
     expect is_already_invited(send_invitation(exam, "ALI YILDIZ", "teacher"))
     expect names_in(exam) == ["Ali Yıldız"]
@@ -2027,7 +2015,7 @@ test "a Turkish name that an older build saved is taken in capitals too" with sc
 }
 
 test "two spellings that an older build invited to one exam are both scored" with scenarios {
-  with_data(old_turkish_texts, () => {
+  with_server(old_turkish_texts, () => {
     exam = "/exams/0664a4856e04d1217871b238d92ee554"
     hand_in_with("665a847e8f22188071e05029ffb80456", "abc")
     hand_in_with("6782f23123a12cd69dbb78e62d305dc9", "cba")
@@ -2037,7 +2025,7 @@ test "two spellings that an older build invited to one exam are both scored" wit
 }
 
 test "a second sitting that an older build gave goes ahead, but there's no third" with scenarios {
-  with_data(old_turkish_texts, () => {
+  with_server(old_turkish_texts, () => {
     round = "/exams/0664a4856e1858a7810c6f19e23c5603"
     hand_in_with("29dafeeffa90709a2cf11e6fb9673a84", "abc")
     expect close(round).status() == 200
@@ -2048,7 +2036,7 @@ test "a second sitting that an older build gave goes ahead, but there's no third
 
 test "an old round with a response in two Turkish spellings goes on, but is the last"
     with scenarios {
-  with_data(old_turkish_texts, () => {
+  with_server(old_turkish_texts, () => {
     round = "/exams/0664a4856e202934e47d24dc0a5c1be3"
     _ = sit(round, "Hal", "abc")
     expect close(round).status() == 200 and scores_of(round) == ["Hal 3 3 100 strong"]
@@ -2095,7 +2083,7 @@ test "topics that read the same are one, in a new exam and its rounds" with scen
 
 test "an exam that an older build saved keeps its topics apart, and so do all of its rounds"
     with scenarios {
-  with_data(old_turkish_texts, () => {
+  with_server(old_turkish_texts, () => {
     // Each has `twin_topics`, and one applicant, who handed in `twin_topics_sheet`.
     closed = "/exams/0664a4856de1a8092975118f9b9c08b9"
     open = "/exams/0664a4856df530901cb53558b94b700e"
@@ -2152,8 +2140,6 @@ test "a paper has no situations once its exam or round is closed" with scenarios
   })
 }
 
-fn is_bad_band(reply: Reply) -> Bool { reply.status() == 400 and reply.text_at("field") == "band" }
-
 test "the band A+ isn't taken for A" with scenarios {
   with_server(() => {
     bands = [("A+", 90), ("A", 60), ("no hire", 0)].map(((name, min_score)) => {
@@ -2169,7 +2155,7 @@ test "the band A+ isn't taken for A" with scenarios {
     expect close(exam).status() == 200
     for band in ["A+", "%20A", "+"] {
       reply = shortlist_of(exam, "?band={band}")
-      expect is_bad_band(reply) and reply.text_at("message").contains("%2B")
+      expect is_bad_field(reply, "band") and reply.text_at("message").contains("%2B")
     }
 
     expect places_on(shortlist_of(exam, "?band=A%2B")) == ["Dee 1"]
@@ -2191,10 +2177,14 @@ test "a band's name, escaped or not, never gives another band's shortlist" (seed
     exam = closed_exam(["abc", "abc", "abc"], ["abc", "acb", "bca", "cba"], body)
     for at, name in names {
       escaped = shortlist_of(exam, "?band={name.percent_encode()}")
-      expect if at < 4 { escaped.int_at("applicants.size") == at + 1 } else { is_bad_band(escaped) }
+      expect if at < 4 {
+        escaped.int_at("applicants.size") == at + 1
+      } else {
+        is_bad_field(escaped, "band")
+      }
 
       typed = shortlist_of(exam, "?band={name.replace(" ", "+")}")
-      expect if name.has('+') { is_bad_band(typed) } else { typed.body == escaped.body }
+      expect if name.has('+') { is_bad_field(typed, "band") } else { typed.body == escaped.body }
     }
   })
 }
