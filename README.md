@@ -162,4 +162,4 @@ The key and the scores themselves can give rankings away, as with a small panel 
 - Data from an older build opens, and gives the same results.
 - A race, a crash or a full disk never loses acknowledged rankings, or leaves half a closing.
 
-Closings of random exams are compared with the plain model in src/plain_closing.tests, and random series with the one in src/plain_series.tests. test/old_data, test/old_first_exams, test/old_spoiled_exam and test/old_turkish_texts are data folders that older builds wrote, and test/largest_exam.stet runs the largest exam and series through the built server.
+Closings of random exams are compared with the plain model in src/plain_closing.tests, and random series with the one in src/plain_series.tests. test/old_data, test/old_first_exams, test/old_spoiled_exam and test/old_spellings are data folders that older builds wrote, and test/largest_exam.stet runs the largest exam and series through the built server.

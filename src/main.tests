@@ -1996,9 +1996,29 @@ test "a Turkish name in capitals gets no second vote, and makes no second respon
   })
 }
 
-// A folder from the build of commit 6c47677, to which ı and İ were letters of their own. In its
-// exams with a panel, that's as in `unanimous_exam`.
-const old_turkish_texts = embed "../test/old_turkish_texts/"
+// A folder from the build of commit 6c47677, to which ı and İ were letters of their own, and which
+// kept topics apart that only read the same. Its panels are as in `unanimous_exam`.
+const old_spellings = embed "../test/old_spellings/"
+
+// Only Ali Yıldız is invited to this one.
+const exam_with_ali = "/exams/0664a4856e00ea72bf7225ce22763e2b"
+
+// Ayşe Yılmaz is invited to this one twice, the second time in capitals, and hasn't handed in.
+const exam_with_ayse_twice = "/exams/0664a4856e04d1217871b238d92ee554"
+const ayses_first_token = "665a847e8f22188071e05029ffb80456"
+const ayses_second_token = "6782f23123a12cd69dbb78e62d305dc9"
+
+// She sat this round's first exam, and is invited again in capitals.
+const round_with_ayse_again = "/exams/0664a4856e1858a7810c6f19e23c5603"
+const ayses_round_token = "29dafeeffa90709a2cf11e6fb9673a84"
+
+// Two of this round's responses differ only in how an i is written. Nobody is invited to it.
+const round_with_doubled_response = "/exams/0664a4856e202934e47d24dc0a5c1be3"
+
+// Each of these has `twin_topics`, and one applicant, who handed in `twin_topics_sheet`.
+const closed_twin_topics_exam = "/exams/0664a4856de1a8092975118f9b9c08b9"
+const open_twin_topics_exam = "/exams/0664a4856df530901cb53558b94b700e"
+const open_twin_topics_round = "/exams/0664a4856e00e8052f24e67b3a54e06d"
 
 // Has whoever holds this token hand in.
 fn hand_in_with(token: Str, words: Str) {
@@ -2007,27 +2027,27 @@ fn hand_in_with(token: Str, words: Str) {
 }
 
 test "a Turkish name that an older build saved is taken in capitals too" with scenarios {
-  with_server(old_turkish_texts, () => {
-    exam = "/exams/0664a4856e00ea72bf7225ce22763e2b"
+  with_server(old_spellings, () => {
+    exam = exam_with_ali
     expect is_already_invited(send_invitation(exam, "ALI YILDIZ", "teacher"))
     expect names_in(exam) == ["Ali Yıldız"]
   })
 }
 
 test "two spellings that an older build invited to one exam are both scored" with scenarios {
-  with_server(old_turkish_texts, () => {
-    exam = "/exams/0664a4856e04d1217871b238d92ee554"
-    hand_in_with("665a847e8f22188071e05029ffb80456", "abc")
-    hand_in_with("6782f23123a12cd69dbb78e62d305dc9", "cba")
+  with_server(old_spellings, () => {
+    exam = exam_with_ayse_twice
+    hand_in_with(ayses_first_token, "abc")
+    hand_in_with(ayses_second_token, "cba")
     expect close(exam).status() == 200
     expect scores_of(exam) == ["Ayşe Yılmaz 3 3 100 strong", "AYŞE YILMAZ 0 3 0 low"]
   })
 }
 
 test "a second sitting that an older build gave goes ahead, but there's no third" with scenarios {
-  with_server(old_turkish_texts, () => {
-    round = "/exams/0664a4856e1858a7810c6f19e23c5603"
-    hand_in_with("29dafeeffa90709a2cf11e6fb9673a84", "abc")
+  with_server(old_spellings, () => {
+    round = round_with_ayse_again
+    hand_in_with(ayses_round_token, "abc")
     expect close(round).status() == 200
     expect places_on(shortlist_of(round)) == ["AYŞE YILMAZ 1", "Ayşe Yılmaz 2"]
     expect is_already_invited(send_invitation(start_round(round), "Ayşe Yilmaz", "applicant"))
@@ -2036,8 +2056,8 @@ test "a second sitting that an older build gave goes ahead, but there's no third
 
 test "an old round with a response in two Turkish spellings goes on, but is the last"
     with scenarios {
-  with_server(old_turkish_texts, () => {
-    round = "/exams/0664a4856e202934e47d24dc0a5c1be3"
+  with_server(old_spellings, () => {
+    round = round_with_doubled_response
     _ = sit(round, "Hal", "abc")
     expect close(round).status() == 200 and scores_of(round) == ["Hal 3 3 100 strong"]
     expect is_refused(send_round(round), "not_reusable")
@@ -2083,11 +2103,9 @@ test "topics that read the same are one, in a new exam and its rounds" with scen
 
 test "an exam that an older build saved keeps its topics apart, and so do all of its rounds"
     with scenarios {
-  with_server(old_turkish_texts, () => {
-    // Each has `twin_topics`, and one applicant, who handed in `twin_topics_sheet`.
-    closed = "/exams/0664a4856de1a8092975118f9b9c08b9"
-    open = "/exams/0664a4856df530901cb53558b94b700e"
-    open_round = "/exams/0664a4856e00e8052f24e67b3a54e06d"
+  with_server(old_spellings, () => {
+    (closed, open) = (closed_twin_topics_exam, open_twin_topics_exam)
+    open_round = open_twin_topics_round
     for exam in [open, open_round] { expect close(exam).status() == 200 }
 
     rounds = [start_round(closed), start_round(open)]
@@ -2177,10 +2195,10 @@ test "a band's name, escaped or not, never gives another band's shortlist" (seed
     exam = closed_exam(["abc", "abc", "abc"], ["abc", "acb", "bca", "cba"], body)
     for at, name in names {
       escaped = shortlist_of(exam, "?band={name.percent_encode()}")
-      expect if at < 4 {
-        escaped.int_at("applicants.size") == at + 1
+      if at < 4 {
+        expect escaped.int_at("applicants.size") == at + 1
       } else {
-        is_bad_field(escaped, "band")
+        expect is_bad_field(escaped, "band")
       }
 
       typed = shortlist_of(exam, "?band={name.replace(" ", "+")}")
