@@ -1,17 +1,30 @@
 // These tests run the real server on a simulated network, disk and clock.
-import json { Json }
+import json
 import random { Rng }
 import tasks
 import server/access_test { Customer }
 import server/request_search
-import server/scenarios { Reply, TestClient, anonymous, as_user, power_loss, start }
+import server/scenarios { TestClient, anonymous, as_user, power_loss, start }
 import server/two_worlds { Worlds }
 import ./drawn { draw_exam, draw_leave_out, draw_words }
 import ./pasted { draw_blank, draw_spelling, invisibles, near_misses }
-import ./plain_closing { Outcome, PlainBand, PlainExam, PlainSituation, Sitter, Sitting, letters }
+import ./plain_closing { Outcome, PlainBand, Sitter, Sitting, letters }
 import ./plain_series { Invited, PlainRound, PlainSeries }
+import ./scenes/helpers/calls {
+  Person, close, create_exam, id_in, invite, leaving_out, office, send_invitation, send_round,
+  shortlist_of, sit, start_round,
+}
+import ./scenes/helpers/replies {
+  is_already_invited, is_bad_field, is_refused, names_in, places_on, refusal_of, results_of,
+  scores_of,
+}
+import ./scenes/helpers/setups {
+  Draft, FirstExam, autumn_round, closed_exam, closed_first_exam, exam_json, exam_with_bands,
+  exam_with_responses, exam_with_topics, exam_without_points, first_exam, open_exam, panel,
+  pass_or_fail, unanimous_exam,
+}
 
-const office_token = "the-hiring-office-test-token"
+pub const office_token = "the-hiring-office-test-token"
 
 // `folder` is the data that the server starts on.
 fn with_server(folder: [(Str, [u8])] = [], scene: fn()) {
@@ -19,17 +32,6 @@ fn with_server(folder: [(Str, [u8])] = [], scene: fn()) {
   files = List.filled_by(folder.size, at => (paths[at][..], folder[at].1[..]))
   scenarios.run(main, settings: ["OFFICE_TOKENS=office:{office_token}"], files: files, scene)
 }
-
-fn office() -> TestClient {
-  as_user("office").with_header("authorization", "Bearer {office_token}")
-}
-
-const exam_json = `
-  {"title":"Spring hiring","situations":[
-  {"topic":"Safety","prompt":"The fire alarm rings.","responses":["Leave","Phone","Wait"]},
-  {"topic":"Conduct","prompt":"Two pupils argue.","responses":["Part them","Talk","Ignore it"]},
-  {"topic":"Safety","prompt":"A pupil feels faint.","responses":["Nurse","Water","Carry on"]}]}
-  `
 
 test "only the office creates an exam" with scenarios {
   with_server(() => {
@@ -55,42 +57,6 @@ test "an exam that can't be given is refused, with the field at fault" with scen
 
     expect office().post("/exams", `{"title":"Empty","situations":[]}`).status() == 400
   })
-}
-
-fn situation(
-  topic: Str = "Safety",
-  responses: List<Text> = ["Leave", "Phone", "Wait"],
-) -> PlainSituation {
-  PlainSituation { topic, prompt: "What now?", responses }
-}
-
-// An exam to send. A setting that's none is left out, so that it gets its default.
-data Draft is Json {
-  title: Text = "Spring",
-  agreement_percent: Int? = none,
-  bands: List<PlainBand>? = none,
-  situations: List<PlainSituation> = [situation()],
-}
-
-fn Draft.body(self) -> Text { json.encode(self) }
-
-// An exam with a situation for each of these lists of responses.
-fn exam_with_responses(lists: [List<Text>]) -> Text {
-  Draft { situations: lists.map(responses => situation(responses: responses)) }.body()
-}
-
-// An exam with a situation for each of these topics.
-fn exam_with_topics(topics: [Text]) -> Text {
-  Draft { situations: topics.map(topic => situation(topic)) }.body()
-}
-
-// Returns the field and the message with which this exam is refused.
-fn refusal_of(body: Str) -> (Text, Text) {
-  exams = office().get("/exams").body
-  reply = office().post("/exams", body)
-  expect reply.status() == 400 and reply.text_at("error") == "bad_request"
-  expect office().get("/exams").body == exams
-  (reply.text_at("field"), reply.text_at("message"))
 }
 
 test "an exam is refused at its first situation with two responses that read the same"
@@ -140,12 +106,6 @@ test "however responses are pasted, an exam is refused just if a situation has o
   })
 }
 
-fn exam_with_bands(bands: Str) -> Text {
-  exam_json.replace(`"title"`, `"bands":` + bands + `,"title"`)
-}
-
-const pass_or_fail = `[{"name":"pass","min_score":66},{"name":"fail","min_score":0}]`
-
 test "bands have to give every score exactly one name" with scenarios {
   with_server(() => {
     expect office().post("/exams", exam_with_bands(pass_or_fail)).status() == 201
@@ -159,11 +119,6 @@ test "bands have to give every score exactly one name" with scenarios {
       expect is_bad_field(office().post("/exams", exam_with_bands(bands)), "bands")
     }
   })
-}
-
-// Returns the new exam's path.
-fn create_exam(body: Str = exam_json) -> Text {
-  "/exams/{office().post("/exams", body).text_at("id")}"
 }
 
 test "an exam is shown with its defaults, numbers and letters" with scenarios {
@@ -187,21 +142,6 @@ test "exams are listed in pages, oldest first" with scenarios {
     second = office().get("/exams?limit=2&from={first.text_at("next")}")
     expect second.text_at("exams.0.title") == "Three" and second.json_at("next") == "null"
   })
-}
-
-fn send_invitation(exam: Str, name: Str, role: Str) -> Reply {
-  office().post("{exam}/participants", json.object().put("name", name).put("role", role).finish())
-}
-
-// `path` is where the office withdraws them.
-data Person { client: TestClient, path: Text }
-
-fn invite(exam: Str, name: Str, role: Str) -> Person {
-  reply = send_invitation(exam, name, role)
-  Person {
-    client: as_user(name).with_login(reply),
-    path: "{exam}/participants/{reply.text_at("id")}",
-  }
 }
 
 test "an invitation opens its own exam's paper, until it's withdrawn" with scenarios {
@@ -232,21 +172,6 @@ test "nobody is invited to an exam twice, in either role" with scenarios {
     expect send_invitation("/exams/missing", "Bo", "teacher").status() == 404
   })
 }
-
-fn names_in(exam: Str) -> List<Text> {
-  page = office().get("{exam}/participants")
-  List.filled_by(page.int_at("participants.size"), at => page.text_at("participants.{at}.name"))
-}
-
-fn is_refused(reply: Reply, code: Str) -> Bool {
-  reply.status() == 409 and reply.text_at("error") == code
-}
-
-fn is_bad_field(reply: Reply, field: Str) -> Bool {
-  reply.status() == 400 and reply.text_at("field") == field
-}
-
-fn is_already_invited(reply: Reply) -> Bool { is_refused(reply, "already_invited") }
 
 test "a name that reads the same as one in the exam is refused, until that one is withdrawn"
     with scenarios {
@@ -344,12 +269,6 @@ test "invisible texts get just the refusal that spaces do, whatever else is wron
   })
 }
 
-// `words` has a ranking for each situation, as in "abc cab bca".
-fn Person.hand_in(self, words: Str) -> Reply {
-  rankings = words.words().map(word => word.chars.map(letter => "{letter}"))
-  @client.post("/answers", json.object().put("rankings", rankings).finish())
-}
-
 test "a sheet is handed in once, and goes when its owner is withdrawn" with scenarios {
   with_server(() => {
     (exam, role) = (create_exam(), each("teacher", "applicant"))
@@ -364,11 +283,6 @@ test "a sheet is handed in once, and goes when its owner is withdrawn" with scen
     expect office().delete(ann.path).status() == 204
     expect office().get(exam).json_at("{role}s") == `{"invited":0,"handed_in":0}`
   })
-}
-
-// The same person, whose client sends an idempotency key so that it can retry safely.
-fn Person.with_retry_key(self) -> Person {
-  Person { ..self, client: @client.with_header("idempotency-key", "my-answers") }
 }
 
 test "repeating a sheet's idempotency key doesn't confirm a guess at the sheet" with scenarios {
@@ -424,20 +338,6 @@ test "a sheet that races with its owner's withdrawal isn't kept" with scenarios 
   })
 }
 
-// On `exam_json`, these are unanimous, then clear only that a is best, and then divided.
-const panel = ["abc abc abc", "abc abc cab", "abc acb abc", "abc acb cab"]
-
-// Returns the path of an exam to which a teacher or an applicant has handed in each of these
-// sheets.
-fn open_exam(teachers: [Str], applicants: [Str] = [], body: Str = exam_json) -> Text {
-  exam = create_exam(body)
-  for at, sheet in teachers { _ = sit(exam, "teacher {at}", sheet, "teacher") }
-  for at, sheet in applicants { _ = sit(exam, "applicant {at}", sheet) }
-  exam
-}
-
-fn close(exam: Str, body: Str = "") -> Reply { office().post("{exam}/close", body) }
-
 test "closing needs three teachers' sheets, whoever else is invited or has handed in"
     with scenarios {
   with_server(() => {
@@ -470,12 +370,6 @@ test "a closed exam refuses every change" with scenarios {
       expect is_refused(reply, "closed")
     }
   })
-}
-
-fn closed_exam(teachers: [Str], applicants: [Str], body: Str = exam_json) -> Text {
-  exam = open_exam(teachers, applicants, body)
-  expect close(exam).status() == 200
-  exam
 }
 
 test "there's no key until closing, and then it has what the teachers agreed on" with scenarios {
@@ -949,48 +843,6 @@ test "a name that an older build saved twice is taken until both are withdrawn" 
   })
 }
 
-fn id_in(path: Str) -> Text { path.cut_last('/').1 else panic("not a path") }
-
-fn send_round(exam: Str, title: Str = "Autumn") -> Reply {
-  office().post("{exam}/rounds", json.object().put("title", title).finish())
-}
-
-// Returns the new round's path.
-fn start_round(exam: Str, title: Str = "Autumn") -> Text {
-  reply = send_round(exam, title)
-  expect reply.status() == 201
-  "/exams/{reply.text_at("id")}"
-}
-
-// Invites this person, and has them hand in.
-fn sit(exam: Str, name: Str, words: Str, role: Str = "applicant") -> Person {
-  person = invite(exam, name, role)
-  expect person.hand_in(words).status() == 204
-  person
-}
-
-// Dee has handed in, and Fay hasn't.
-data FirstExam { path: Text, dee: Person, fay: Person }
-
-// Returns an exam that's ready to close. Its third situation is divided, which leaves 5 points.
-fn first_exam() -> FirstExam {
-  path = create_exam(exam_json.replace(`"Safety","prompt":"A pupil`, `"Conduct","prompt":"A pupil`))
-  for (name, words) in [("Ann Lee", "abc abc abc"), ("Bo", "abc abc bca"), ("Cy", "abc acb cab")] {
-    _ = sit(path, name, words, "teacher")
-  }
-
-  dee = sit(path, "Dee", "abc acb cba")
-  _ = sit(path, "Eli", "bac abc abc")
-  _ = invite(path, "Gus", "teacher")
-  FirstExam { path, dee, fay: invite(path, "Fay", "applicant") }
-}
-
-fn closed_first_exam() -> FirstExam {
-  first = first_exam()
-  expect close(first.path).status() == 200
-  first
-}
-
 test "only the office starts a round, with a title alone, once the first exam is closed"
     with scenarios {
   with_server(() => {
@@ -1048,8 +900,6 @@ test "a round repeats the first exam, even if it's started from another round" w
   })
 }
 
-fn exam_without_points() -> Text { closed_exam(["abc", "bca", "cab"], ["abc"], Draft {}.body()) }
-
 test "an exam with no points to earn has no rounds" with scenarios {
   with_server(() => {
     expect is_refused(send_round(exam_without_points()), "not_reusable")
@@ -1066,24 +916,6 @@ test "a round takes no teacher, whatever the name" with scenarios {
 
     expect names_in(round) == ["Hal"]
   })
-}
-
-fn results_of(exam: Str) -> List<Text> {
-  ["key", "scores", "report"].map(page => {
-    reply = office().get("{exam}/{page}")
-    expect reply.status() == 200
-    reply.body
-  })
-}
-
-// Returns a round that Hal, Fay and Ivy have handed in to.
-fn autumn_round(first: Str) -> Text {
-  round = start_round(first)
-  for (name, words) in [("Hal", "bac abc abc"), ("Fay", "cba bac abc"), ("Ivy", "abc abc abc")] {
-    _ = sit(round, name, words)
-  }
-
-  round
 }
 
 test "closing a round scores its own applicants by the first exam's key" with scenarios {
@@ -1205,15 +1037,6 @@ test "someone who hands in as their round closes is either scored or free to com
     expect (scored, names_in(winter).size) == if statuses[0] == 204 { (1, 0) } else { (0, 1) }
   })
 }
-
-// Returns each row of a page of the shortlist, as in "Dee 1" for Dee in first place.
-fn places_on(page: Reply) -> List<Text> {
-  List.filled_by(page.int_at("applicants.size"), at => {
-    "{page.text_at("applicants.{at}.name")} {page.int_at("applicants.{at}.place")}"
-  })
-}
-
-fn shortlist_of(exam: Str, query: Str = "") -> Reply { office().get("{exam}/shortlist{query}") }
 
 test "the shortlist is the office's, and has only closed exams and rounds" with scenarios {
   with_server(() => {
@@ -1598,8 +1421,6 @@ test "whatever fails, a round's scores reach the shortlist all at once or not at
   })
 }
 
-fn leaving_out(numbers: List<Int>) -> Text { json.object().put("leave_out", numbers).finish() }
-
 const spoiled_panel = ["abc abc abc cba", "abc abc bca cba", "abc acb cab cba"]
 
 // Returns an open exam of four situations, which are worth 3, 2, 0 and 3 points once all of
@@ -1615,15 +1436,6 @@ fn spoiled_exam(teachers: [Str] = spoiled_panel) -> Text {
 fn verdicts_of(exam: Str) -> List<Text> {
   key = office().get("{exam}/key")
   List.filled_by(key.int_at("situations.size"), at => key.text_at("situations.{at}.verdict"))
-}
-
-// Returns each row of the scores, as in "Dee 2 5 40 low" for 2 of 5 points.
-fn scores_of(exam: Str) -> List<Text> {
-  page = office().get("{exam}/scores")
-  List.filled_by(page.int_at("applicants.size"), at => {
-    fields = ["name", "earned", "possible", "score", "band"]
-    fields.map(field => page.json_at("applicants.{at}.{field}").replace("\"", "")).join(" ")
-  })
 }
 
 // Returns each situation that needs rewriting, as in "3 divided".
@@ -1847,12 +1659,6 @@ test "whatever fails, a list is saved with its closing or not at all" with scena
       expect_first_left_out(exam)
     }
   })
-}
-
-// Returns an open exam with a situation for each topic, all of which three teachers ranked abc.
-fn unanimous_exam(topics: [Text]) -> Text {
-  sheet = "abc ".repeat(topics.size)
-  open_exam([sheet, sheet, sheet], body: exam_with_topics(topics))
 }
 
 test "a slip in an address closes nothing, and withdraws nobody" with scenarios {
