@@ -7,141 +7,28 @@ import server/request_search
 import server/scenarios { TestClient, anonymous, as_user, power_loss, start }
 import server/two_worlds { Worlds }
 import ./drawn { draw_exam, draw_leave_out, draw_words }
-import ./pasted { draw_blank, draw_spelling, invisibles, near_misses }
-import ./plain_closing { Outcome, PlainBand, Sitter, Sitting, letters }
+import ./pasted { draw_spelling, near_misses }
+import ./plain_closing { Outcome, PlainBand, Sitter, Sitting }
 import ./plain_series { Invited, PlainRound, PlainSeries }
 import ./scenes/helpers/calls {
   Person, close, create_exam, id_in, invite, leaving_out, office, send_invitation, send_round,
   shortlist_of, sit, start_round,
 }
 import ./scenes/helpers/replies {
-  is_already_invited, is_bad_field, is_refused, names_in, places_on, refusal_of, results_of,
-  scores_of,
+  is_already_invited, is_bad_field, is_refused, names_in, places_on, results_of, scores_of,
 }
 import ./scenes/helpers/setups {
   Draft, FirstExam, autumn_round, closed_exam, closed_first_exam, exam_json, exam_with_bands,
-  exam_with_responses, exam_with_topics, exam_without_points, first_exam, open_exam, panel,
-  pass_or_fail, unanimous_exam,
+  exam_with_topics, exam_without_points, first_exam, open_exam, panel, pass_or_fail, unanimous_exam,
 }
 
 pub const office_token = "the-hiring-office-test-token"
 
 // `folder` is the data that the server starts on.
-fn with_server(folder: [(Str, [u8])] = [], scene: fn()) {
+pub fn with_server(folder: [(Str, [u8])] = [], scene: fn()) {
   paths = folder.map(((name, _)) => "data/{name}")
   files = List.filled_by(folder.size, at => (paths[at][..], folder[at].1[..]))
   scenarios.run(main, settings: ["OFFICE_TOKENS=office:{office_token}"], files: files, scene)
-}
-
-test "only the office creates an exam" with scenarios {
-  with_server(() => {
-    expect office().post("/exams", exam_json).status() == 201
-    expect anonymous().post("/exams", exam_json).status() == 401
-    guesser = anonymous().with_header("authorization", "Bearer [REDACTED]")
-    expect guesser.post("/exams", exam_json).status() == 401
-  })
-}
-
-test "an exam that can't be given is refused, with the field at fault" with scenarios {
-  with_server(() => {
-    for (from, to, field) in [
-      (`"Spring hiring"`, `" "`, "title"),
-      (`"Conduct"`, `""`, "situations[1].topic"),
-      (`"Leave","Phone",`, "", "situations[0].responses"),
-      (`"Leave"`, `"1","2","3","4","5","6","7"`, "situations[0].responses"),
-      (`"title"`, `"agreement_percent":59,"title"`, "agreement_percent"),
-      (`"title"`, `"agreement_percent":101,"title"`, "agreement_percent"),
-    ] {
-      expect is_bad_field(office().post("/exams", exam_json.replace(from, to)), field)
-    }
-
-    expect office().post("/exams", `{"title":"Empty","situations":[]}`).status() == 400
-  })
-}
-
-test "an exam is refused at its first situation with two responses that read the same"
-    with scenarios {
-  with_server(() => {
-    sound: List<Text> = ["Phone the office", "Phone the office.", "Wait"]
-    expect office().post("/exams", exam_with_responses([sound, sound])).status() == 201
-
-    doubled = exam_with_responses([["Lead the class out", "Phone the office", "Phone the office"]])
-    expect refusal_of(doubled)
-      == ("situations[0].responses", "situations[0].responses: b and c read the same")
-
-    disguised = exam_with_responses([
-      sound,
-      ["Phone the office", "Wait", " phone  the\u{a0}of\u{ad}fice"],
-      ["Wait", "Wait"],
-    ])
-    expect refusal_of(disguised)
-      == ("situations[1].responses", "situations[1].responses: a and c read the same")
-  })
-}
-
-test "however responses are pasted, an exam is refused just if a situation has one twice" (
-  seed: u64,
-) with scenarios {
-  with_server(() => {
-    var rng = random.new(seed)
-    meant = List.filled_by(1 + rng.below(3), _ => {
-      List.filled_by(2 + rng.below(3), _ => near_misses[rng.below(near_misses.size)])
-    })
-
-    pasted = meant.map(responses => responses.map(it => draw_spelling(edit rng, it)))
-    body = exam_with_responses(pasted)
-    if meant.find_where(responses => Set.of(responses).size < responses.size) is some(at) {
-      (field, message) = refusal_of(body)
-      expect field == "situations[{at}].responses"
-      named = message.words().filter_map(word => letters.find(word))
-      expect named is [one, other] and one != other and meant[at][one] == meant[at][other]
-    } else {
-      shown = office().get(create_exam(body))
-      for at, responses in pasted {
-        for place, response in responses {
-          expect shown.text_at("situations.{at}.responses.{place}.text") == response
-        }
-      }
-    }
-  })
-}
-
-test "bands have to give every score exactly one name" with scenarios {
-  with_server(() => {
-    expect office().post("/exams", exam_with_bands(pass_or_fail)).status() == 201
-    for bands in [
-      "[]",
-      pass_or_fail.replace(":0", ":1"),
-      pass_or_fail.replace(":66", ":0"),
-      pass_or_fail.replace("fail", "PASS "),
-      pass_or_fail.replace("[", `[{"name":"near","min_score":60},`),
-    ] {
-      expect is_bad_field(office().post("/exams", exam_with_bands(bands)), "bands")
-    }
-  })
-}
-
-test "an exam is shown with its defaults, numbers and letters" with scenarios {
-  with_server(() => {
-    shown = office().get(create_exam())
-    expect shown.int_at("agreement_percent") == 75 and shown.int_at("bands.size") == 4
-    expect shown.int_at("situations.1.number") == 2
-    expect shown.json_at("situations.1.responses.2") == `{"letter":"c","text":"Ignore it"}`
-    expect office().get("/exams/missing").status() == 404
-  })
-}
-
-test "exams are listed in pages, oldest first" with scenarios {
-  with_server(() => {
-    for title in ["One", "Two", "Three"] {
-      _ = create_exam(exam_json.replace("Spring hiring", title))
-    }
-
-    first = office().get("/exams?limit=2")
-    expect first.int_at("exams.size") == 2 and first.text_at("exams.0.title") == "One"
-    second = office().get("/exams?limit=2&from={first.text_at("next")}")
-    expect second.text_at("exams.0.title") == "Three" and second.json_at("next") == "null"
-  })
 }
 
 test "an invitation opens its own exam's paper, until it's withdrawn" with scenarios {
@@ -160,112 +47,6 @@ test "an invitation opens its own exam's paper, until it's withdrawn" with scena
     expect office().delete(ann.path).status() == 204
     expect ann.client.get("/paper").status() == 401
     expect send_invitation(exam, "ann", "applicant").status() == 201
-  })
-}
-
-test "nobody is invited to an exam twice, in either role" with scenarios {
-  with_server(() => {
-    exam = create_exam()
-    _ = invite(exam, "Ann Lee", "teacher")
-    expect is_already_invited(send_invitation(exam, " ann lee", each("teacher", "applicant")))
-    expect send_invitation(create_exam(), "Ann Lee", "teacher").status() == 201
-    expect send_invitation("/exams/missing", "Bo", "teacher").status() == 404
-  })
-}
-
-test "a name that reads the same as one in the exam is refused, until that one is withdrawn"
-    with scenarios {
-  with_server(() => {
-    (exam, role) = (create_exam(), each("teacher", "applicant"))
-    ann = invite(exam, "Ann Lee", "teacher")
-    for name in [
-      "Ann  Lee",
-      "ann\u{a0}lee",
-      "Ann\tLee",
-      "\u{feff}Ann Lee",
-      "Ann Lee\u{200b}",
-      "Ann \u{200b} Lee",
-    ] {
-      expect is_already_invited(send_invitation(exam, name, role))
-    }
-
-    for name in ["AnnLee", "Ann Lée"] { expect send_invitation(exam, name, role).status() == 201 }
-    expect send_invitation(create_exam(), "Ann  Lee", role).status() == 201
-
-    expect office().delete(ann.path).status() == 204
-    expect send_invitation(exam, "Ann  Lee", role).status() == 201
-    expect names_in(exam) == ["AnnLee", "Ann Lée", "Ann  Lee"]
-    expect is_already_invited(send_invitation(exam, "Ann Lee", role))
-  })
-}
-
-test "however names are pasted, an exam has each person once" (seed: u64) with scenarios {
-  with_server(() => {
-    var rng = random.new(seed), invited = Map<(Text, Text), Person>()
-    exams = [create_exam(), create_exam()]
-    for _ in 0..20 {
-      (exam, meant) = (exams[rng.below(2)], near_misses[rng.below(near_misses.size)])
-      (name, role) = (draw_spelling(edit rng, meant), ["teacher", "applicant"][rng.below(2)])
-      if not invited.has((exam, meant)) {
-        invited[(exam, meant)] = invite(exam, name, role)
-        expect names_in(exam).last() == name
-      } else if rng.below(3) > 0 {
-        expect is_already_invited(send_invitation(exam, name, role))
-      } else if invited.swap_remove((exam, meant)) is some(person) {
-        expect office().delete(person.path).status() == 204
-      }
-    }
-  })
-}
-
-test "of two spellings of a name that are sent at once, only one is invited" with scenarios {
-  with_server(() => {
-    (exam, names) = (create_exam(), ["Ann  Lee", "Ann Lee\u{200b}"])
-    statuses = simulate(only: [], () => {
-      tasks.map_index(2, at => send_invitation(exam, names[at], "teacher").status())
-    })
-
-    expect statuses.sorted() == [201, 409] and names_in(exam).size == 1
-  })
-}
-
-test "a text of only white space and invisible characters is refused as blank" with scenarios {
-  with_server(() => {
-    for (from, to, field) in [
-      ("Spring hiring", " \u{feff} ", "title"),
-      ("Conduct", "\u{200b}", "situations[1].topic"),
-      ("Two pupils argue.", "\u{200b}", "situations[1].prompt"),
-      ("Ignore it", "\u{200b}", "situations[1].responses[2]"),
-      ("fail", "\u{200b}", "bands[1].name"),
-    ] {
-      expect refusal_of(exam_with_bands(pass_or_fail).replace(from, to)).0 == field
-    }
-
-    exam = create_exam(exam_json.replace("Spring hiring", "\u{feff}Spring"))
-    expect office().get(exam).text_at("title") == "\u{feff}Spring"
-    expect is_bad_field(send_invitation(exam, "\u{200b}", "teacher"), "name")
-  })
-}
-
-test "invisible texts get just the refusal that spaces do, whatever else is wrong" (seed: u64)
-    with scenarios {
-  with_server(() => {
-    var rng = random.new(seed)
-    blank = "{draw_blank(edit rng)}{invisibles[rng.below(invisibles.size)]}{draw_blank(edit rng)}"
-
-    // Some of the exam's texts are to be blank, and it may have another fault too.
-    var body = exam_with_bands(pass_or_fail)
-    texts = ["pass", "fail", "Spring hiring", "Safety", "Two pupils argue.", "Part them", "Talk"]
-    for _ in 0..1 + rng.below(3) { body = body.replace(texts[rng.below(texts.size)], "BLANK") }
-    (from, to) = each(("Water", "Water"), ("Water", ""), (":0", ":1"), ("Phone", "Leave"))
-    body = body.replace(from, to)
-    expect refusal_of(body.replace(`"BLANK"`, json.quote(blank)))
-      == refusal_of(body.replace("BLANK", " "))
-
-    for exam in [create_exam(), "/exams/missing"] {
-      reply = send_invitation(exam, blank, "teacher")
-      expect reply.status() == 400 and reply.body == send_invitation(exam, " ", "teacher").body
-    }
   })
 }
 
@@ -454,14 +235,6 @@ test "a topic adds up its situations however it's spelled, and the office's band
     expect scores.json_at("applicants.0.topics")
       == `[{"topic":"Safety","earned":6,"possible":9,"score":66}]`
     expect [0, 1].map(at => scores.text_at("applicants.{at}.band")) == ["pass", "fail"]
-  })
-}
-
-test "bands' names that only read the same are still different" with scenarios {
-  with_server(() => {
-    bands = pass_or_fail.replace("fail", "pass\u{200b}")
-    report = office().get("{closed_exam(panel, [], exam_with_bands(bands))}/report")
-    expect [0, 1].map(at => report.text_at("bands.{at}.name")) == ["pass", "pass\u{200b}"]
   })
 }
 
@@ -966,75 +739,6 @@ test "a round may close with nobody in it, and then refuses every change" with s
     ] {
       expect is_refused(reply, "closed")
     }
-  })
-}
-
-test "a round refuses the first exam's teachers and sitters, but takes those who missed it"
-    with scenarios {
-  with_server(() => {
-    round = start_round(closed_first_exam().path)
-    for name in ["ann  lee", "Gus", "DEE"] {
-      expect is_already_invited(send_invitation(round, name, "applicant"))
-    }
-
-    expect invite(round, "Fay", "applicant").client.get("/paper").text_at("title") == "Autumn"
-
-    // Another series knows nothing of them.
-    other = start_round(closed_exam(panel, []))
-    for name in ["Ann Lee", "Dee", "Fay"] {
-      expect send_invitation(other, name, "applicant").status() == 201
-    }
-  })
-}
-
-test "a name in one round is refused in another, unless it's withdrawn or misses the closing"
-    with scenarios {
-  with_server(() => {
-    autumn = autumn_round(closed_first_exam().path)
-    winter = start_round(autumn, "Winter")
-    expect is_already_invited(send_invitation(winter, "Hal", "applicant"))
-
-    jo = invite(autumn, "Jo", "applicant")
-    expect is_already_invited(send_invitation(winter, "Jo", "applicant"))
-    expect jo.hand_in("cba cba cba").status() == 204 and office().delete(jo.path).status() == 204
-    _ = sit(winter, "Jo", "abc abc abc")
-
-    _ = invite(autumn, "Lou", "applicant")
-    expect close(autumn).status() == 200
-    expect is_already_invited(send_invitation(winter, "Fay", "applicant"))
-    expect send_invitation(winter, "Lou", "applicant").status() == 201
-  })
-}
-
-test "of one name that's sent to two rounds at once, only one is invited" with scenarios {
-  with_server(() => {
-    first = closed_first_exam().path
-    (rounds, names) = ([start_round(first), start_round(first)], ["Jo  Lee", "jo lee\u{200b}"])
-    statuses = simulate(only: [], () => {
-      tasks.map_index(2, at => send_invitation(rounds[at], names[at], "applicant").status())
-    })
-
-    expect statuses.sorted() == [201, 409] and rounds.sum(round => names_in(round).size) == 1
-  })
-}
-
-test "someone who hands in as their round closes is either scored or free to come again"
-    with scenarios {
-  with_server(() => {
-    first = closed_first_exam().path
-    (autumn, winter) = (start_round(first), start_round(first, "Winter"))
-    jo = invite(autumn, "Jo", "applicant")
-    statuses = simulate(only: [], () => tasks.map_index(3, at => match at {
-      0 => jo.hand_in("abc abc abc").status()
-      1 => close(autumn).status()
-      else => send_invitation(winter, "Jo", "applicant").status()
-    }))
-
-    expect statuses[1] == 200
-    expect (statuses[0], statuses[2]) is (204, 409) | (409, 201) | (409, 409)
-    scored = office().get("{autumn}/scores").int_at("applicants.size")
-    _ = send_invitation(winter, "Jo", "applicant")
-    expect (scored, names_in(winter).size) == if statuses[0] == 204 { (1, 0) } else { (0, 1) }
   })
 }
 
@@ -1771,34 +1475,6 @@ test "the office's request works just if its route takes every parameter in its 
       expect shown.map(it => office().get(it).body) == before
       expect office().call(method, "{path}?{query}", body).status() is 200 | 201 | 204
     }
-  })
-}
-
-test "a Turkish name in capitals gets no second sitting" with scenarios {
-  with_server(() => {
-    first = unanimous_exam(["Safety"])
-    _ = sit(first, "Ayşe Yılmaz", "cba")
-    expect close(first).status() == 200
-
-    round = start_round(first)
-    for name in ["AYŞE YILMAZ", "Ayşe Yilmaz"] {
-      expect is_already_invited(send_invitation(round, name, "applicant"))
-    }
-
-    expect send_invitation(round, "Ayse Yilmaz", "applicant").status() == 201
-  })
-}
-
-test "a Turkish name in capitals gets no second vote, and makes no second response" with scenarios {
-  with_server(() => {
-    exam = create_exam()
-    _ = invite(exam, "Ali Yıldız", "teacher")
-    for name in ["ALI YILDIZ", "ALİ YILDIZ", "ali\u{307} yildiz"] {
-      expect is_already_invited(send_invitation(exam, name, "teacher"))
-    }
-
-    doubled = exam_with_responses([["Call Mr. Yılmaz", "CALL MR. YILMAZ", "Wait"]])
-    expect refusal_of(doubled).0 == "situations[0].responses"
   })
 }
 
