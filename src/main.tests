@@ -21,6 +21,7 @@ import ./scenes/helpers/setups {
   Draft, FirstExam, autumn_round, closed_exam, closed_first_exam, exam_json, exam_with_bands,
   exam_with_topics, exam_without_points, first_exam, open_exam, panel, pass_or_fail, unanimous_exam,
 }
+import ./scenes/topics { topic_results, twin_topics_sheet }
 
 pub const office_token = "the-hiring-office-test-token"
 
@@ -31,41 +32,6 @@ pub fn with_server(folder: [(Str, [u8])] = [], scene: fn()) {
   scenarios.run(main, settings: ["OFFICE_TOKENS=office:{office_token}"], files: files, scene)
 }
 
-test "an invitation opens its own exam's paper, until it's withdrawn" with scenarios {
-  with_server(() => {
-    (other, exam) = (create_exam(exam_json.replace("Spring", "Fall")), create_exam())
-    role = each("teacher", "applicant")
-    ann = invite(exam, "ann", role)
-    paper = ann.client.get("/paper")
-    expect paper.text_at("title") == "Spring hiring" and paper.text_at("role") == role
-    expect paper.json_at("situations") == office().get(exam).json_at("situations")
-    expect ann.client.get(exam).status() == 403 and office().get("/paper").status() == 403
-    expect office().get("{exam}/participants").text_at("participants.0.name") == "ann"
-    expect office().get("{other}/participants").int_at("participants.size") == 0
-
-    expect office().delete(ann.path.replace(exam, other)).status() == 404
-    expect office().delete(ann.path).status() == 204
-    expect ann.client.get("/paper").status() == 401
-    expect send_invitation(exam, "ann", "applicant").status() == 201
-  })
-}
-
-test "a sheet is handed in once, and goes when its owner is withdrawn" with scenarios {
-  with_server(() => {
-    (exam, role) = (create_exam(), each("teacher", "applicant"))
-    ann = invite(exam, "ann", role)
-    expect ann.client.get("/paper").json_at("handed_in") == "false"
-    expect ann.hand_in("abc abc abc").status() == 204
-    expect is_refused(ann.hand_in("cba cba cba"), "already_handed_in")
-    expect ann.client.get("/paper").json_at("handed_in") == "true"
-    expect office().get("{exam}/participants").json_at("participants.0.handed_in") == "true"
-    expect office().get(exam).json_at("{role}s") == `{"invited":1,"handed_in":1}`
-
-    expect office().delete(ann.path).status() == 204
-    expect office().get(exam).json_at("{role}s") == `{"invited":0,"handed_in":0}`
-  })
-}
-
 test "repeating a sheet's idempotency key doesn't confirm a guess at the sheet" with scenarios {
   with_server(() => {
     ann = invite(create_exam(), "ann", each("teacher", "applicant")).with_retry_key()
@@ -74,180 +40,6 @@ test "repeating a sheet's idempotency key doesn't confirm a guess at the sheet" 
       reply = ann.hand_in(guess)
       expect is_refused(reply, "already_done")
     }
-  })
-}
-
-test "a sheet has to rank every response of every situation just once" with scenarios {
-  with_server(() => {
-    ann = invite(create_exam(), "ann", "applicant")
-    for (words, field) in [
-      ("", "rankings"),
-      ("abc abc", "rankings"),
-      ("abc abc abc abc", "rankings"),
-      ("abc ab abc", "rankings[1]"),
-      ("abc abcd abc", "rankings[1]"),
-      ("abc abc abd", "rankings[2]"),
-      ("aab abc abc", "rankings[0]"),
-      ("abz abc abc", "rankings[0][2]"),
-    ] {
-      expect is_bad_field(ann.hand_in(words), field)
-    }
-
-    expect ann.hand_in("abc abc abc").status() == 204
-  })
-}
-
-test "of two sheets that one person sends at once, only one is taken" with scenarios {
-  with_server(() => {
-    ann = invite(create_exam(), "ann", "teacher")
-    sheets = ["abc abc abc", "cba cba cba"]
-    statuses = simulate(only: [], () => tasks.map_index(2, at => ann.hand_in(sheets[at]).status()))
-    expect statuses.sorted() == [204, 409]
-  })
-}
-
-test "a sheet that races with its owner's withdrawal isn't kept" with scenarios {
-  with_server(() => {
-    exam = create_exam()
-    ann = invite(exam, "ann", "teacher")
-    statuses = simulate(only: [], () => tasks.map_index(2, at => {
-      if at == 0 { office().delete(ann.path).status() } else { ann.hand_in("abc abc abc").status() }
-    }))
-
-    expect statuses[0] == 204 and statuses[1] is 204 | 401
-    expect office().get(exam).int_at("teachers.handed_in") == 0
-  })
-}
-
-test "closing needs three teachers' sheets, whoever else is invited or has handed in"
-    with scenarios {
-  with_server(() => {
-    exam = open_exam(panel[..2], panel)
-    _ = open_exam(panel)
-    third = invite(exam, "third", "teacher")
-    expect is_refused(close(exam), "too_few_teachers")
-    expect office().get(exam).json_at("is_open") == "true"
-
-    expect third.hand_in("abc abc abc").status() == 204
-    closed = close(exam)
-    expect closed.int_at("teachers") == 3 and closed.int_at("applicants") == 4
-    expect office().get(exam).json_at("is_open") == "false"
-    expect close("/exams/missing").status() == 404
-  })
-}
-
-test "a closed exam refuses every change" with scenarios {
-  with_server(() => {
-    exam = open_exam(panel)
-    late = invite(exam, "late", each("teacher", "applicant"))
-    expect close(exam).status() == 200
-    expect late.client.get("/paper").json_at("is_open") == "false"
-    for reply in [
-      late.hand_in("abc abc abc"),
-      office().delete(late.path),
-      send_invitation(exam, "later", "applicant"),
-      close(exam),
-    ] {
-      expect is_refused(reply, "closed")
-    }
-  })
-}
-
-test "there's no key until closing, and then it has what the teachers agreed on" with scenarios {
-  with_server(() => {
-    exam = open_exam(panel)
-    for page in ["key", "report", "scores"] {
-      expect is_refused(office().get("{exam}/{page}"), "not_closed")
-    }
-
-    expect close(exam).status() == 200
-    key = office().get("{exam}/key")
-    expect [0, 1, 2].map(at => key.text_at("situations.{at}.verdict"))
-      == ["kept", "kept", "divided"]
-    expect key.json_at("situations.1.agreed")
-      == `[{"better":"a","worse":"b"},{"better":"a","worse":"c"}]`
-    expect key.json_at("situations.1.undecided") == `[["b","c"]]`
-  })
-}
-
-test "a crowd of applicants who all disagree with the teachers leaves the key as it was"
-    with scenarios {
-  with_server(() => {
-    (alone, crowded) =
-      (closed_exam(panel, []), closed_exam(panel, List.filled(12, "cba cba cab"[..])))
-    expect office().get("{alone}/key").body == office().get("{crowded}/key").body
-  })
-}
-
-test "circular and divided situations are listed for rewriting" with scenarios {
-  with_server(() => {
-    body = exam_json.replace(`"title"`, `"agreement_percent":60,"title"`)
-    circular =
-      office().get("{closed_exam(["abc abc abc", "bca abc abc", "cab abc abc"], [], body)}/report")
-    expect circular.int_at("needs_rewriting.size") == 1
-    expect circular.text_at("needs_rewriting.0.verdict") == "circular"
-    expect circular.text_at("needs_rewriting.0.prompt") == "The fire alarm rings."
-
-    divided = office().get("{closed_exam(panel, [])}/report")
-    expect divided.int_at("needs_rewriting.size") == 1
-      and divided.int_at("needs_rewriting.0.number") == 3
-    expect divided.json_at("needs_rewriting.0.undecided") == `[["a","c"],["b","c"]]`
-  })
-}
-
-test "each applicant who handed in gets a score, a band and results by topic" with scenarios {
-  with_server(() => {
-    exam = open_exam(panel, ["abc acb cba", "bac cab abc", "abc cba abc", "cba cba abc"])
-    _ = invite(exam, "absent", "applicant")
-    expect close(exam).status() == 200
-
-    scores = office().get("{exam}/scores")
-    expect scores.int_at("applicants.size") == 4
-    for at, (score, band) in [(100, "strong"), (60, "borderline"), (60, "borderline"), (0, "low")] {
-      expect scores.text_at("applicants.{at}.name") == "applicant {at}"
-      expect scores.int_at("applicants.{at}.score") == score
-      expect scores.text_at("applicants.{at}.band") == band
-    }
-
-    expect scores.int_at("applicants.1.earned") == 3 and scores.int_at("applicants.1.possible") == 5
-    expect scores.json_at("applicants.1.topics.0")
-      == `{"topic":"Safety","earned":2,"possible":3,"score":66}`
-    expect scores.json_at("applicants.1.topics.1")
-      == `{"topic":"Conduct","earned":1,"possible":2,"score":50}`
-
-    next = office().get("{exam}/scores?limit=3").text_at("next")
-    expect office().get("{exam}/scores?from={next}").text_at("applicants.0.name") == "applicant 3"
-
-    report = office().get("{exam}/report")
-    expect report.int_at("teachers") == 4 and report.int_at("applicants") == 4
-    expect [0, 1, 2, 3].map(at => report.int_at("bands.{at}.applicants")) == [1, 0, 2, 1]
-    expect report.json_at("topics.0") == `{"topic":"Safety","possible":3,"average_score":66}`
-    expect report.json_at("topics.1") == `{"topic":"Conduct","possible":2,"average_score":37}`
-  })
-}
-
-test "a topic adds up its situations however it's spelled, and the office's bands are used"
-    with scenarios {
-  with_server(() => {
-    body = exam_with_bands(pass_or_fail).replace("Conduct", " SAFETY")
-    exam = closed_exam(List.filled(3, "abc abc abc"[..]), ["abc abc cba", "bac bac bca"], body)
-    scores = office().get("{exam}/scores")
-    expect scores.json_at("applicants.0.topics")
-      == `[{"topic":"Safety","earned":6,"possible":9,"score":66}]`
-    expect [0, 1].map(at => scores.text_at("applicants.{at}.band")) == ["pass", "fail"]
-  })
-}
-
-test "if every situation is dropped, nobody gets a score or a band" with scenarios {
-  with_server(() => {
-    exam = closed_exam(["abc abc abc", "abc abc abc", "cba cba cba"], ["abc abc abc"])
-    (scores, report) = (office().get("{exam}/scores"), office().get("{exam}/report"))
-    for field in ["score", "band", "topics.0.score"] {
-      expect scores.json_at("applicants.0.{field}") == "null"
-    }
-
-    expect report.int_at("needs_rewriting.size") == 3 and report.int_at("bands.3.applicants") == 0
-    expect report.json_at("topics.0.average_score") == "null"
   })
 }
 
@@ -333,49 +125,6 @@ test "the model's exams reach every verdict, no score at all, and a second page"
 
     expect outcomes.any(outcome => outcome.results.any(it => it.score is none))
     expect outcomes.any(outcome => outcome.results.size > 3)
-  })
-}
-
-test "a sheet that races with the closing is either counted or refused" with scenarios {
-  with_server(() => {
-    // A fourth vote for a over b would make that clear in the first situation.
-    exam = open_exam(["abc abc abc", "abc abc abc", "bac abc abc"])
-    late = [invite(exam, "ann", "teacher"), invite(exam, "bo", "applicant")]
-    statuses = simulate(only: [], () => tasks.map_index(4, at => {
-      if at < 2 { late[at].hand_in("abc abc abc").status() } else { close(exam).status() }
-    }))
-
-    expect statuses[0] is 204 | 409 and statuses[1] is 204 | 409
-    expect statuses[2..].sorted() == [200, 409]
-    agreed = office().get("{exam}/key").int_at("situations.0.agreed.size")
-    expect agreed == if statuses[0] == 204 { 3 } else { 2 }
-    scored = office().get("{exam}/scores").int_at("applicants.size")
-    expect scored == if statuses[1] == 204 { 1 } else { 0 }
-  })
-}
-
-test "whatever fails, an acknowledged sheet is scored and a closing is whole or absent"
-    with scenarios {
-  set_time_limit(120s)
-  with_server(() => {
-    exam = open_exam(panel, ["bac cab abc"])
-    ann = invite(exam, "ann", "applicant")
-    (handed_in, closed) = simulate(() => (ann.hand_in("abc abc abc"), close(exam)))
-
-    if office().get(exam).json_at("is_open") == "true" {
-      expect closed.end is not :status(200)
-      expect office().get("{exam}/key").status() == 409
-      expect close(exam).status() == 200
-    }
-
-    scores = office().get("{exam}/scores")
-    expect scores.int_at("applicants.size") == office().get(exam).int_at("applicants.handed_in")
-    expect scores.int_at("applicants.0.score") == 60
-    if handed_in.end is :status(204) { expect scores.int_at("applicants.1.score") == 100 }
-
-    power_loss()
-    start([])
-    expect office().get("{exam}/scores").body == scores.body
   })
 }
 
@@ -1546,43 +1295,6 @@ test "an old round with a response in two Turkish spellings goes on, but is the 
   })
 }
 
-const twin_topics: List<Text> = ["Sınıf", "SINIF", "Class rules", "Class  rules"]
-const twin_topics_sheet = "abc cba abc bac"
-
-// Returns the first applicant's topics, as in "Safety 3 6 50" for 3 of 6 points. The report has to
-// agree, so they have to be the only applicant.
-fn topic_results(exam: Str) -> List<Text> {
-  (scores, report) = (office().get("{exam}/scores"), office().get("{exam}/report"))
-  expect scores.int_at("applicants.0.topics.size") == report.int_at("topics.size")
-  List.filled_by(report.int_at("topics.size"), at => {
-    fields = ["topic", "earned", "possible", "score"]
-    own = fields.map(field => scores.json_at("applicants.0.topics.{at}.{field}"))
-    expect ["topic", "possible", "average_score"].map(it => report.json_at("topics.{at}.{it}"))
-      == [own[0], own[2], own[3]]
-    own.join(" ").replace("\"", "")
-  })
-}
-
-test "topics that read the same are one, in a new exam and its rounds" with scenarios {
-  with_server(() => {
-    first = unanimous_exam(twin_topics)
-    paper = sit(first, "Dee", twin_topics_sheet).client.get("/paper")
-    expect close(first).status() == 200
-    expect scores_of(first) == ["Dee 8 12 66 borderline"]
-
-    round = start_round(first)
-    _ = sit(round, "Hal", twin_topics_sheet)
-    expect close(round).status() == 200
-    for exam in [first, round] {
-      expect topic_results(exam) == ["Sınıf 3 6 50", "Class rules 5 6 83"]
-    }
-
-    for shown in [paper, office().get("{first}/key")] {
-      for at, topic in twin_topics { expect shown.text_at("situations.{at}.topic") == topic }
-    }
-  })
-}
-
 test "an exam that an older build saved keeps its topics apart, and so do all of its rounds"
     with scenarios {
   with_server(old_spellings, () => {
@@ -1603,40 +1315,6 @@ test "an exam that an older build saved keeps its topics apart, and so do all of
         == ["Sınıf 3 3 100", "SINIF 0 3 0", "Class rules 3 3 100", "Class  rules 2 3 66"]
       expect shortlist_of(exam).int_at("applicants.0.topics.size") == 4
     }
-  })
-}
-
-// Returns what this person's paper shows, as in "2 open, not handed in" for two situations.
-fn Person.paper(self) -> Text {
-  paper = @client.get("/paper")
-  expect paper.status() == 200
-  state = if paper.json_at("is_open") == "true" { "open" } else { "closed" }
-  sheet = if paper.json_at("handed_in") == "true" { "handed in" } else { "not handed in" }
-  "{paper.int_at("situations.size")} {state}, {sheet}"
-}
-
-test "a paper has no situations once its exam or round is closed" with scenarios {
-  with_server(() => {
-    first = unanimous_exam(["Safety", "Conduct"])
-    gus = invite(first, "Gus", "applicant")
-    expect gus.paper() == "2 open, not handed in"
-    sitters = [sit(first, "Dee", "abc abc"), sit(first, "Di", "abc abc", "teacher")]
-    expect close(first).status() == 200
-    for person in sitters { expect person.paper() == "0 closed, handed in" }
-    expect gus.client.get("/paper").body
-      == `{"title":"Spring","name":"Gus","role":"applicant","is_open":false,"handed_in":false,`
-        + `"situations":[]}`
-
-    round = start_round(first)
-    gus_again = invite(round, "Gus", "applicant")
-    expect gus_again.paper() == "2 open, not handed in" and gus.paper() == "0 closed, not handed in"
-    expect close(round).status() == 200
-    for person in [gus, gus_again] { expect person.paper() == "0 closed, not handed in" }
-
-    power_loss()
-    start([])
-    for person in [gus, gus_again] { expect person.paper() == "0 closed, not handed in" }
-    expect office().get(round).int_at("situations.size") == 2
   })
 }
 
