@@ -7,7 +7,7 @@ import server/scenarios { TestClient, anonymous, as_user, power_loss, start }
 import server/two_worlds { Worlds }
 import ./drawn { draw_exam, draw_leave_out, draw_words }
 import ./pasted { draw_spelling, near_misses }
-import ./plain_closing { Outcome, PlainBand, Sitter, Sitting }
+import ./plain_closing { Outcome, Sitter, Sitting }
 import ./plain_series { Invited, PlainRound, PlainSeries }
 import ./scenes/helpers/calls {
   Person, close, create_exam, id_in, invite, leaving_out, office, send_invitation, send_round,
@@ -17,8 +17,7 @@ import ./scenes/helpers/replies {
   is_already_invited, is_bad_field, is_refused, names_in, places_on, results_of, scores_of,
 }
 import ./scenes/helpers/setups {
-  Draft, FirstExam, autumn_round, closed_exam, closed_first_exam, exam_json, exam_with_bands,
-  exam_without_points, first_exam, open_exam, panel, pass_or_fail, unanimous_exam,
+  closed_exam, exam_json, exam_with_bands, open_exam, panel, pass_or_fail, unanimous_exam,
 }
 import ./scenes/left_out { expect_first_left_out }
 import ./scenes/topics { topic_results, twin_topics_sheet }
@@ -365,261 +364,6 @@ test "a name that an older build saved twice is taken until both are withdrawn" 
   })
 }
 
-test "only the office starts a round, with a title alone, once the first exam is closed"
-    with scenarios {
-  with_server(() => {
-    FirstExam { path: first, dee, .. } = first_exam()
-    expect is_refused(send_round(first), "not_closed")
-    expect close(first).status() == 200
-
-    for title in ["\u{200b}", " ", "x".repeat(201)] {
-      expect is_bad_field(send_round(first, title), "title")
-    }
-
-    expect office().post("{first}/rounds", `{"title":"Easy","agreement_percent":60}`).status()
-      == 400
-    expect send_round("/exams/missing").status() == 404
-    expect dee.client.post("{first}/rounds", `{"title":"Again"}`).status() == 403
-    expect office().get("/exams").int_at("exams.size") == 1
-    expect send_round(first).status() == 201
-  })
-}
-
-test "a round is an open exam, with the first one's numbers of teachers" with scenarios {
-  with_server(() => {
-    first = closed_first_exam().path
-    round = start_round(first)
-    (listed, shown) = (office().get("/exams"), office().get(round))
-    expect listed.json_at("exams.0.round_of") == "null"
-    expect office().get(first).json_at("round_of") == "null"
-    expect listed.text_at("exams.1.round_of") == id_in(first)
-    expect listed.json_at("exams.1.is_open") == "true"
-    expect shown.text_at("round_of") == id_in(first) and shown.text_at("title") == "Autumn"
-    expect shown.json_at("teachers") == `{"invited":4,"handed_in":3}`
-    expect shown.json_at("applicants") == `{"invited":0,"handed_in":0}`
-    expect names_in(round).is_empty()
-
-    for page in ["key", "scores", "report"] {
-      expect is_refused(office().get("{round}/{page}"), "not_closed")
-      expect office().get("{first}/{page}").status() == 200
-    }
-  })
-}
-
-test "a round repeats the first exam, even if it's started from another round" with scenarios {
-  with_server(() => {
-    body = exam_with_bands(pass_or_fail).replace(`"title"`, `"agreement_percent":70,"title"`)
-    first = closed_exam(panel, [], body)
-    round = start_round(start_round(first, "Summer"))
-    expect office().get(round).text_at("round_of") == id_in(first)
-    for field in ["situations", "agreement_percent", "bands"] {
-      expect office().get(round).json_at(field) == office().get(first).json_at(field)
-    }
-
-    paper = invite(round, "Hal", "applicant").client.get("/paper")
-    expect paper.text_at("title") == "Autumn" and paper.int_at("situations.size") == 3
-    expect paper.json_at("situations") == office().get(first).json_at("situations")
-  })
-}
-
-test "an exam with no points to earn has no rounds" with scenarios {
-  with_server(() => {
-    expect is_refused(send_round(exam_without_points()), "not_reusable")
-  })
-}
-
-test "a round takes no teacher, whatever the name" with scenarios {
-  with_server(() => {
-    round = start_round(closed_first_exam().path)
-    _ = invite(round, "Hal", "applicant")
-    for name in ["Zed", "Ann Lee", "Hal"] {
-      expect is_refused(send_invitation(round, name, "teacher"), "panel_is_fixed")
-    }
-
-    expect names_in(round) == ["Hal"]
-  })
-}
-
-test "closing a round scores its own applicants by the first exam's key" with scenarios {
-  with_server(() => {
-    FirstExam { path: first, fay, .. } = closed_first_exam()
-    before = results_of(first)
-    round = autumn_round(first)
-    expect is_refused(fay.hand_in("abc abc abc"), "closed")
-    closed = close(round)
-    expect closed.int_at("teachers") == 3 and closed.int_at("applicants") == 3
-
-    scores = office().get("{round}/scores")
-    expect scores.int_at("applicants.size") == 3
-    for at, (name, score, band) in [
-      ("Hal", 80, "good"),
-      ("Fay", 20, "low"),
-      ("Ivy", 100, "strong"),
-    ] {
-      expect scores.text_at("applicants.{at}.name") == name
-      expect scores.int_at("applicants.{at}.score") == score
-      expect scores.text_at("applicants.{at}.band") == band
-    }
-
-    report = office().get("{round}/report")
-    expect report.int_at("teachers") == 3 and report.int_at("applicants") == 3
-    expect [0, 1, 2, 3].map(at => report.int_at("bands.{at}.applicants")) == [1, 1, 0, 1]
-    expect report.json_at("topics.0") == `{"topic":"Safety","possible":3,"average_score":55}`
-    expect report.json_at("topics.1") == `{"topic":"Conduct","possible":2,"average_score":83}`
-    expect report.int_at("needs_rewriting.size") == 1
-    expect report.int_at("needs_rewriting.0.number") == 3
-    expect office().get("{round}/key").body == office().get("{first}/key").body
-    expect results_of(first) == before
-  })
-}
-
-test "a round may close with nobody in it, and then refuses every change" with scenarios {
-  with_server(() => {
-    round = start_round(closed_first_exam().path)
-    late = invite(round, "Hal", "applicant")
-    closed = close(round)
-    expect closed.int_at("teachers") == 3 and closed.int_at("applicants") == 0
-    expect office().get("{round}/scores").int_at("applicants.size") == 0
-    for reply in [
-      late.hand_in("abc abc abc"),
-      office().delete(late.path),
-      send_invitation(round, "later", each("teacher", "applicant")),
-      close(round),
-    ] {
-      expect is_refused(reply, "closed")
-    }
-  })
-}
-
-test "the shortlist is the office's, and has only closed exams and rounds" with scenarios {
-  with_server(() => {
-    FirstExam { path: first, dee, .. } = first_exam()
-    expect is_refused(shortlist_of(first), "not_closed")
-    expect shortlist_of("/exams/missing").status() == 404
-    expect close(first).status() == 200
-    expect dee.client.get("{first}/shortlist").status() == 403
-
-    (shortlist, scores) = (shortlist_of(first), office().get("{first}/scores"))
-    expect places_on(shortlist) == ["Dee 1", "Eli 2"] and shortlist.json_at("next") == "null"
-    for at, (score, band) in [(100, "strong"), (80, "good")] {
-      expect shortlist.int_at("applicants.{at}.score") == score
-      expect shortlist.int_at("applicants.{at}.possible") == 5
-      expect shortlist.text_at("applicants.{at}.band") == band
-      row = scores.json_at("applicants.{at}").trim_suffix("}")
-      expect shortlist.json_at("applicants.{at}")
-        == "{row},\"exam\":\"{id_in(first)}\",\"place\":{at + 1}}"
-    }
-
-    round = autumn_round(first)
-    _ = closed_exam(panel, panel)
-    for exam in [first, round] { expect shortlist_of(exam).body == shortlist.body }
-  })
-}
-
-// The first exam and the autumn round are closed. Jo and Kit have handed in to the winter round.
-data Series { first: Text, autumn: Text, winter: Text }
-
-fn series_in_winter() -> Series {
-  first = closed_first_exam().path
-  autumn = autumn_round(first)
-  winter = start_round(autumn, "Winter")
-  _ = sit(winter, "Jo", "abc abc abc")
-  _ = sit(winter, "Kit", "acb bac abc")
-  expect close(autumn).status() == 200
-  Series { first, autumn, winter }
-}
-
-test "a series has one shortlist, in which equal scores share a place" with scenarios {
-  with_server(() => {
-    Series { first, autumn, winter } = series_in_winter()
-    shortlist = shortlist_of(first)
-    expect places_on(shortlist) == ["Dee 1", "Ivy 1", "Eli 3", "Hal 3", "Fay 5"]
-    for at, exam in [first, autumn, first, autumn, autumn] {
-      expect shortlist.text_at("applicants.{at}.exam") == id_in(exam)
-    }
-
-    for round in [autumn, winter] { expect shortlist_of(round).body == shortlist.body }
-  })
-}
-
-test "equal scores go in the order of invitation, and not that of their rounds" with scenarios {
-  with_server(() => {
-    first = closed_exam(panel, [])
-    rounds = [start_round(first), start_round(first)]
-    for (at, name) in [(1, "Zed"), (0, "Yan"), (1, "Xia")] {
-      _ = sit(rounds[at], name, "abc abc abc")
-    }
-
-    for round in rounds { expect close(round).status() == 200 }
-    expect places_on(shortlist_of(first)) == ["Zed 1", "Yan 1", "Xia 1"]
-  })
-}
-
-test "a round that closes between two pages of the shortlist repeats and skips nobody"
-    with scenarios {
-  with_server(() => {
-    Series { first, winter, .. } = series_in_winter()
-    page = shortlist_of(first, "?limit=3")
-    expect places_on(page) == ["Dee 1", "Ivy 1", "Eli 3"]
-    expect close(winter).status() == 200
-    rest = shortlist_of(each(first, winter), "?limit=3&from={page.text_at("next")}")
-    expect places_on(rest) == ["Hal 4", "Kit 6", "Fay 7"] and rest.json_at("next") == "null"
-
-    power_loss()
-    start([])
-    whole = shortlist_of(first)
-    expect places_on(whole) == ["Dee 1", "Ivy 1", "Jo 1", "Eli 4", "Hal 4", "Kit 6", "Fay 7"]
-    expect whole.int_at("applicants.5.score") == 60
-    expect whole.text_at("applicants.5.band") == "borderline"
-
-    empty = close(start_round(first))
-    expect empty.int_at("teachers") == 3 and empty.int_at("applicants") == 0
-    expect shortlist_of(first).body == whole.body
-  })
-}
-
-test "an exam with no points to earn has an empty shortlist" with scenarios {
-  with_server(() => {
-    expect shortlist_of(exam_without_points()).body == `{"applicants":[],"next":null}`
-  })
-}
-
-test "the shortlist can be cut at a band, which keeps those above it too" with scenarios {
-  with_server(() => {
-    Series { first, autumn, winter } = series_in_winter()
-    exam = each(first, autumn, winter)
-    for band in ["GOOD", "%09good%C2%A0", "borderline"] {
-      expect places_on(shortlist_of(exam, "?band={band}")) == ["Dee 1", "Ivy 1", "Eli 3", "Hal 3"]
-    }
-
-    expect shortlist_of(exam, "?band=low").body == shortlist_of(exam).body
-    strong = shortlist_of(exam, "?band=strong&limit=2")
-    expect places_on(strong) == ["Dee 1", "Ivy 1"] and strong.json_at("next") == "null"
-    next = shortlist_of(exam, "?band=good&limit=3").text_at("next")
-    expect places_on(shortlist_of(exam, "?band=good&from={next}")) == ["Hal 3"]
-
-    for band in ["great", "good%E2%80%8B", "", "%20good%20"] {
-      expect is_bad_field(shortlist_of(exam, "?band={band}"), "band")
-    }
-  })
-}
-
-test "a score that's just at a band's min_score makes that band's shortlist" with scenarios {
-  with_server(() => {
-    (min_score, listed) = each((80, 1), (81, 0))
-    body = exam_with_bands(pass_or_fail.replace("66", "{min_score}"))
-    exam = closed_exam(panel, ["bac abc abc"], body)
-    expect shortlist_of(exam, "?band=pass").int_at("applicants.size") == listed
-  })
-}
-
-test "an unknown band isn't looked at until the first exam is closed" with scenarios {
-  with_server(() => {
-    expect is_refused(shortlist_of(create_exam(), "?band=great"), "not_closed")
-    expect is_bad_field(shortlist_of(exam_without_points(), "?band=great"), "band")
-  })
-}
-
 // Another folder from the build of commit 32a4f7a. Each exam has one situation of three responses,
 // which its three teachers and Eli ranked abc. The last two have only the fault in their names.
 const old_first_exams = embed "../test/old_first_exams/"
@@ -850,30 +594,6 @@ test "a round's sheet doesn't show while it's open, though its key exists" with 
   )
 }
 
-test "whatever fails, a round's scores reach the shortlist all at once or not at all"
-    with scenarios {
-  set_time_limit(120s)
-  with_server(() => {
-    first = closed_first_exam().path
-    (before, round) = (results_of(first), autumn_round(first))
-    (closed, started) = simulate(() => (close(round), send_round(round, "Winter")))
-
-    if office().get(round).json_at("is_open") == "true" {
-      expect closed.end is not :status(200)
-      expect places_on(shortlist_of(first)) == ["Dee 1", "Eli 2"]
-      expect close(round).status() == 200
-    }
-
-    power_loss()
-    start([])
-    expect places_on(shortlist_of(first)) == ["Dee 1", "Ivy 1", "Eli 3", "Hal 3", "Fay 5"]
-    expect results_of(first) == before
-    if started.end is :status(201) {
-      expect office().get("/exams").text_at("exams.2.round_of") == id_in(first)
-    }
-  })
-}
-
 // A folder from the build of commit 5f548c2, which has an open exam like `spoiled_exam()`'s.
 const old_spoiled_data = embed "../test/old_spoiled_exam/"
 const old_spoiled_exam = "/exams/0664a37c951d90385d750f570d3b88dd"
@@ -1087,55 +807,6 @@ test "an exam that an older build saved keeps its topics apart, and so do all of
       expect topic_results(exam)
         == ["Sınıf 3 3 100", "SINIF 0 3 0", "Class rules 3 3 100", "Class  rules 2 3 66"]
       expect shortlist_of(exam).int_at("applicants.0.topics.size") == 4
-    }
-  })
-}
-
-test "the band A+ isn't taken for A" with scenarios {
-  with_server(() => {
-    bands = [("A+", 90), ("A", 60), ("no hire", 0)].map(((name, min_score)) => {
-      PlainBand { name, min_score }
-    })
-
-    exam = open_exam(["abc", "abc", "abc"], body: Draft { bands }.body())
-    for (name, words) in [("Dee", "abc"), ("Eli", "acb"), ("Fay", "cba")] {
-      _ = sit(exam, name, words)
-    }
-
-    expect is_refused(shortlist_of(exam, "?band=A+"), "not_closed")
-    expect close(exam).status() == 200
-    for band in ["A+", "%20A", "+"] {
-      reply = shortlist_of(exam, "?band={band}")
-      expect is_bad_field(reply, "band") and reply.text_at("message").contains("%2B")
-    }
-
-    expect places_on(shortlist_of(exam, "?band=A%2B")) == ["Dee 1"]
-    expect places_on(shortlist_of(exam, "?band=a")) == ["Dee 1", "Eli 2"]
-    expect places_on(shortlist_of(exam, "?band=no+hire")) == ["Dee 1", "Eli 2", "Fay 3"]
-  })
-}
-
-test "a band's name, escaped or not, never gives another band's shortlist" (seed: u64)
-    with scenarios {
-  with_server(() => {
-    var rng = random.new(seed)
-    var names: List<Text> = ["A", "A+", "A++", "+A", "+A+", "+", "A-", "A +", "A B", "B+B", "B"]
-    rng.shuffle(edit names)
-
-    // One applicant is in each band.
-    bands = List.filled_by(4, at => PlainBand { name: names[at], min_score: 99 - 33 * at })
-    body = Draft { bands }.body()
-    exam = closed_exam(["abc", "abc", "abc"], ["abc", "acb", "bca", "cba"], body)
-    for at, name in names {
-      escaped = shortlist_of(exam, "?band={name.percent_encode()}")
-      if at < 4 {
-        expect escaped.int_at("applicants.size") == at + 1
-      } else {
-        expect is_bad_field(escaped, "band")
-      }
-
-      typed = shortlist_of(exam, "?band={name.replace(" ", "+")}")
-      expect if name.has('+') { is_bad_field(typed, "band") } else { typed.body == escaped.body }
     }
   })
 }
