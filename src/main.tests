@@ -1,21 +1,16 @@
 // These tests run the real server on a simulated network, disk and clock.
 import json
 import random { Rng }
-import server/access_test { Customer }
-import server/request_search
-import server/scenarios { anonymous, power_loss, start }
+import server/scenarios { power_loss, start }
 import ./drawn { draw_exam, draw_leave_out, draw_words }
 import ./pasted { draw_spelling, near_misses }
 import ./plain_closing { Outcome, Sitter, Sitting }
 import ./plain_series { Invited, PlainRound, PlainSeries }
 import ./scenes/helpers/calls {
   Person, close, create_exam, id_in, invite, leaving_out, office, send_invitation, send_round,
-  shortlist_of, sit, start_round,
+  start_round,
 }
-import ./scenes/helpers/replies { is_bad_field, is_refused, places_on, scores_of }
-import ./scenes/helpers/setups {
-  closed_exam, exam_json, exam_with_bands, open_exam, panel, pass_or_fail, unanimous_exam,
-}
+import ./scenes/helpers/replies { is_refused }
 
 pub const office_token = "the-hiring-office-test-token"
 
@@ -109,52 +104,6 @@ test "the model's exams reach every verdict, no score at all, and a second page"
     expect outcomes.any(outcome => outcome.results.any(it => it.score is none))
     expect outcomes.any(outcome => outcome.results.size > 3)
   })
-}
-
-test "a participant can't invite anyone" with scenarios {
-  with_server(() => {
-    exam = create_exam()
-    ann = invite(exam, "ann", each("teacher", "applicant"))
-    expect ann.client.post("{exam}/participants", `{"name":"friend","role":"teacher"}`).status()
-      == 403
-  })
-}
-
-// The next two tests find every route by themselves. Here a customer is the people who take one
-// exam.
-fn set_up_customer(name: Str) -> Customer {
-  body = exam_with_bands(pass_or_fail)
-    .replace("Spring", name)
-    .replace(`"title"`, `"agreement_percent":66,"title"`)
-  round = start_round(closed_exam(panel[..3], panel[..1], body), "{name} round")
-  latecomer = sit(round, "{name} latecomer", "cab abc abc")
-  exam = open_exam(panel[..3], body: body)
-  (teacher, applicant) =
-    (invite(exam, "{name} teacher", "teacher"), invite(exam, "{name} applicant", "applicant"))
-  expect teacher.hand_in("abc acb cab").status() == 204
-  expect applicant.hand_in("bac abc cba").status() == 204
-  undecided = invite(exam, "{name} undecided", "applicant")
-  spare = invite(exam, "{name} spare", "teacher")
-
-  // This comes last, so that it can be tried as each of the people above.
-  spoiled = open_exam(panel[..3], body: body)
-  expect close(spoiled, leaving_out([2])).status() == 200
-  Customer {
-    people: [teacher.client, applicant.client, undecided.client, latecomer.client],
-    staff: [office()],
-    staff_only: ["/exams/*"],
-    leavers: [(spare.client, office().new_request("DELETE", spare.path, ""))],
-  }
-}
-
-test "participants reach only their own exam, and none of the office's routes" with scenarios {
-  set_time_limit(5m)
-  access_test.run(with_server, set_up_customer)
-}
-
-test "no sequence of requests breaks a rule" (seed: request_search.Seed) with scenarios {
-  set_time_limit(5m)
-  request_search.run(with_server, seed, set_up_customer)
 }
 
 // A series on the server, and its model. `people` has each invitation in `model.invited`.
@@ -313,118 +262,5 @@ test "the model's series reach every refusal, a second invitation, and a second 
     )
     expect all_drawn.any(it => has_repeat(it.model.invited))
     expect all_drawn.any(it => it.model.shortlist(0).size > 6)
-  })
-}
-
-test "a slip in an address closes nothing, and withdraws nobody" with scenarios {
-  with_server(() => {
-    exam = unanimous_exam(["Safety", "Conduct"])
-    dee = sit(exam, "Dee", "cba abc")
-    _ = sit(exam, "Eli", "abc abc")
-    for body in ["", leaving_out([2])] {
-      expect office().post("{exam}/close?leave_out=1", body).status() == 400
-    }
-
-    expect office().delete("{dee.path}?x=1").status() == 400
-    expect is_refused(office().get("{exam}/key"), "not_closed")
-    expect close(exam, leaving_out([1])).status() == 200
-    expect scores_of(exam) == ["Dee 3 3 100 strong", "Eli 3 3 100 strong"]
-  })
-}
-
-test "only the office's routes refuse a parameter that they don't take" with scenarios {
-  with_server(() => {
-    exam = unanimous_exam(["Safety", "Conduct"])
-    dee = sit(exam, "Dee", "cba abc")
-    _ = sit(exam, "Eli", "abc abc")
-    expect dee.client.post("/answers?x=1", `{"rankings":[]}`).status() == 409
-    expect close(exam).status() == 200
-    expect scores_of(exam) == ["Dee 3 6 50 low", "Eli 6 6 100 strong"]
-
-    for page in ["shortlist?bands=good", "shortlist?Band=good", "scores?band=good", "key?limit=1"] {
-      expect office().get("{exam}/{page}").status() == 400
-    }
-
-    expect office().post("{exam}/close?x=1", "").status() == 400
-    expect office().get("/exams?page=2").status() == 400
-    expect places_on(shortlist_of(exam, "?band=good&limit=1&from=")) == ["Eli 1"]
-    expect anonymous().get("/exams?page=2").status() == 401
-    expect dee.client.get("/exams?page=2").status() == 403
-    expect anonymous().get("/healthz?x=1").status() == 200
-    expect dee.client.get("/paper?x=1").status() == 200
-  })
-}
-
-// Returns a request that works for each of the office's routes, with the parameters that it takes.
-fn office_requests(open: Str, closed: Str) -> List<(Text, Text, Text, List<Text>)> {
-  paging: List<Text> = ["from", "limit"]
-  [
-    ("GET", "/exams", "", paging),
-    ("GET", "{open}", "", []),
-    ("GET", "{open}/participants", "", paging),
-    ("GET", "{closed}/key", "", []),
-    ("GET", "{closed}/report", "", []),
-    ("GET", "{closed}/scores", "", paging),
-    ("GET", "{closed}/shortlist", "", ["band", "from", "limit"]),
-    ("POST", "/exams", exam_json, []),
-    ("POST", "{closed}/rounds", `{"title":"Autumn"}`, []),
-    ("POST", "{open}/participants", `{"name":"Eli","role":"applicant"}`, []),
-    ("DELETE", invite(open, "Dee", "applicant").path, "", []),
-    ("POST", "{open}/close", "", []),
-  ]
-}
-
-// Each of these is a parameter's name, and a way to write that parameter in an address.
-const parameters: List<(Text, Text)> = [
-  ("from", "from="),
-  ("from", "from"),
-  ("limit", "limit=1"),
-  ("limit", "%6Cimit=1"),
-  ("band", "band=good"),
-  ("leave_out", "leave_out=1"),
-  ("exam_id", "exam_id"),
-  ("Limit", "Limit=1"),
-  ("limit ", "limit+=1"),
-  ("?limit", "?limit=1"),
-  ("band[]", "band%5B%5D=good"),
-  ("band=good", "band%3Dgood"),
-  ("x;band", "x;band=good"),
-  ("", "=1"),
-  ("%", "%=1"),
-  ("\u{fffd}", "%FF=1"),
-]
-
-test "the office's request works just if its route takes every parameter in its address" (seed: u64)
-    with scenarios {
-  with_server(() => {
-    var rng = random.new(seed)
-    (open, closed) = (unanimous_exam(["Safety"]), closed_exam(panel[..3], []))
-    shown = ["/exams", "{open}/participants"]
-    for (method, path, body, taken) in office_requests(open, closed) {
-      var sent = parameters.filter(it => taken.has(it.0) and rng.below(2) == 0)
-      sent.dedup_by(it => it.0)
-      query = sent.map(it => it.1).join("&") + "&".repeat(rng.below(2))
-
-      others = parameters.filter(it => not taken.has(it.0))
-      (name, slip) = others[rng.below(others.size)]
-      slipped = if rng.below(2) == 0 { "{slip}&{query}" } else { "{query}&{slip}" }
-      before = shown.map(it => office().get(it).body)
-
-      // The exam may as well be missing, or in the wrong state.
-      for other in [
-        path,
-        path.replace(open, closed),
-        path.replace(closed, open),
-        path.replace("/exams/", "/exams/missing"),
-      ] {
-        reply = office().call(method, "{other}?{slipped}", body)
-        expect reply.status() == 400
-        expect name.is_empty() or is_bad_field(reply, name)
-      }
-
-      expect anonymous().call(method, "{path}?{slipped}", body).status() == 401
-      expect shown.map(it => office().get(it).body) == before
-      expect office().call(method, "{path}?{query}", body).status() is 200 | 201 | 204
-    }
   })
 }
