@@ -2,9 +2,12 @@
 import tasks
 import server/scenarios { power_loss, start }
 import ../main { with_server }
+import ../plain_closing { letters }
 import ./helpers/calls { close, invite, office, send_invitation }
-import ./helpers/replies { is_refused }
-import ./helpers/setups { closed_exam, exam_json, open_exam, panel }
+import ./helpers/replies { is_refused, scores_of }
+import ./helpers/setups {
+  Draft, closed_exam, exam_json, exam_with_responses, open_exam, panel, situation,
+}
 
 test "closing needs three teachers' sheets, whoever else is invited or has handed in"
     with scenarios {
@@ -79,6 +82,30 @@ test "circular and divided situations are listed for rewriting" with scenarios {
     expect divided.int_at("needs_rewriting.size") == 1
       and divided.int_at("needs_rewriting.0.number") == 3
     expect divided.json_at("needs_rewriting.0.undecided") == `[["a","c"],["b","c"]]`
+  })
+}
+
+test "only clear preferences make a circle" with scenarios {
+  with_server(() => {
+    (teachers, applicants) = (["abcde", "bcade", "cabde"], ["cbade", "abdce"])
+    draft = Draft { situations: [situation(responses: letters[..5])] }
+    kept = closed_exam(teachers, applicants, draft.body())
+    key = office().get("{kept}/key")
+    expect key.text_at("situations.0.verdict") == "kept"
+    expect key.json_at("situations.0.undecided") == `[["a","b"],["a","c"],["b","c"]]`
+    expect scores_of(kept) == ["applicant 0 7 7 100 strong", "applicant 1 6 7 85 strong"]
+
+    circular = closed_exam(teachers, applicants, Draft { ..draft, agreement_percent: 66 }.body())
+    expect office().get("{circular}/key").text_at("situations.0.verdict") == "circular"
+    expect scores_of(circular) == ["applicant 0 0 0 null null", "applicant 1 0 0 null null"]
+  })
+}
+
+test "a situation with more responses weighs more" with scenarios {
+  with_server(() => {
+    body = exam_with_responses([letters, letters[..2]])
+    exam = closed_exam(List.filled(3, "abcdefgh ab"[..]), ["abcdefgh ba", "hgfedcba ab"], body)
+    expect scores_of(exam) == ["applicant 0 28 29 96 strong", "applicant 1 1 29 3 low"]
   })
 }
 

@@ -4,11 +4,12 @@ import random
 import server/scenarios { anonymous }
 import ../main { with_server }
 import ../pasted { draw_blank, draw_spelling, invisibles, near_misses }
-import ../plain_closing { letters }
+import ../plain_closing { PlainSituation, letters }
 import ./helpers/calls { create_exam, office, send_invitation }
 import ./helpers/replies { is_bad_field, refusal_of }
 import ./helpers/setups {
-  closed_exam, exam_json, exam_with_bands, exam_with_responses, panel, pass_or_fail,
+  Draft, closed_exam, exam_json, exam_with_bands, exam_with_responses, panel, pass_or_fail,
+  situation,
 }
 
 test "only the office creates an exam" with scenarios {
@@ -34,6 +35,24 @@ test "an exam that can't be given is refused, with the field at fault" with scen
     }
 
     expect office().post("/exams", `{"title":"Empty","situations":[]}`).status() == 400
+  })
+}
+
+test "texts' sizes are in bytes, and an exam has at most 100 situations" with scenarios {
+  with_server(() => {
+    (title, prompt, response) = ("é".repeat(100), "é".repeat(2_000), "é".repeat(500))
+    longest = PlainSituation { ..situation(responses: [response, "Phone", "Wait"]), prompt }
+    body = Draft { title, situations: [longest] }.body()
+    expect office().post("/exams", body).status() == 201
+    for (text, field) in [
+      (title, "title"),
+      (prompt, "situations[0].prompt"),
+      (response, "situations[0].responses[0]"),
+    ] {
+      expect refusal_of(body.replace("\"{text}\"", "\"{text}x\"")).0 == field
+    }
+
+    expect refusal_of(Draft { situations: List.filled(101, situation()) }.body()).0 == "situations"
   })
 }
 

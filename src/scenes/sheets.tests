@@ -1,31 +1,10 @@
-// Invitations, papers, and handing in a sheet.
+// Papers, and handing in a sheet.
 import tasks
 import server/scenarios { power_loss, start }
 import ../main { with_server }
-import ./helpers/calls {
-  Person, close, create_exam, invite, office, send_invitation, sit, start_round,
-}
+import ./helpers/calls { Person, close, create_exam, invite, office, sit, start_round }
 import ./helpers/replies { is_bad_field, is_refused }
-import ./helpers/setups { exam_json, unanimous_exam }
-
-test "an invitation opens its own exam's paper, until it's withdrawn" with scenarios {
-  with_server(() => {
-    (other, exam) = (create_exam(exam_json.replace("Spring", "Fall")), create_exam())
-    role = each("teacher", "applicant")
-    ann = invite(exam, "ann", role)
-    paper = ann.client.get("/paper")
-    expect paper.text_at("title") == "Spring hiring" and paper.text_at("role") == role
-    expect paper.json_at("situations") == office().get(exam).json_at("situations")
-    expect ann.client.get(exam).status() == 403 and office().get("/paper").status() == 403
-    expect office().get("{exam}/participants").text_at("participants.0.name") == "ann"
-    expect office().get("{other}/participants").int_at("participants.size") == 0
-
-    expect office().delete(ann.path.replace(exam, other)).status() == 404
-    expect office().delete(ann.path).status() == 204
-    expect ann.client.get("/paper").status() == 401
-    expect send_invitation(exam, "ann", "applicant").status() == 201
-  })
-}
+import ./helpers/setups { unanimous_exam }
 
 // Returns what this person's paper shows, as in "2 open, not handed in" for two situations.
 fn Person.paper(self) -> Text {

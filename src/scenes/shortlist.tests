@@ -139,17 +139,20 @@ test "an unknown band isn't looked at until the first exam is closed" with scena
   })
 }
 
+// Returns an open exam with these bands, in which Dee is to score 100, Eli 66 and Fay 0.
+fn exam_of_three_scores(names_and_scores: [(Str, Int)]) -> Text {
+  bands = names_and_scores.map(((name, min_score)) => PlainBand { name, min_score })
+  exam = open_exam(["abc", "abc", "abc"], body: Draft { bands }.body())
+  for (name, words) in [("Dee", "abc"), ("Eli", "acb"), ("Fay", "cba")] {
+    _ = sit(exam, name, words)
+  }
+
+  exam
+}
+
 test "the band A+ isn't taken for A" with scenarios {
   with_server(() => {
-    bands = [("A+", 90), ("A", 60), ("no hire", 0)].map(((name, min_score)) => {
-      PlainBand { name, min_score }
-    })
-
-    exam = open_exam(["abc", "abc", "abc"], body: Draft { bands }.body())
-    for (name, words) in [("Dee", "abc"), ("Eli", "acb"), ("Fay", "cba")] {
-      _ = sit(exam, name, words)
-    }
-
+    exam = exam_of_three_scores([("A+", 90), ("A", 60), ("no hire", 0)])
     expect is_refused(shortlist_of(exam, "?band=A+"), "not_closed")
     expect close(exam).status() == 200
     for band in ["A+", "%20A", "+"] {
@@ -160,6 +163,20 @@ test "the band A+ isn't taken for A" with scenarios {
     expect places_on(shortlist_of(exam, "?band=A%2B")) == ["Dee 1"]
     expect places_on(shortlist_of(exam, "?band=a")) == ["Dee 1", "Eli 2"]
     expect places_on(shortlist_of(exam, "?band=no+hire")) == ["Dee 1", "Eli 2", "Fay 3"]
+  })
+}
+
+test "a plus inside a band's name is a space unless it's escaped, and İ isn't i there"
+    with scenarios {
+  with_server(() => {
+    exam = exam_of_three_scores([("A+B", 90), ("A B", 60), (" İyi ", 0)])
+    expect close(exam).status() == 200
+    expect places_on(shortlist_of(exam, "?band=A%2BB")) == ["Dee 1"]
+    expect places_on(shortlist_of(exam, "?band=A+B")) == ["Dee 1", "Eli 2"]
+    expect places_on(shortlist_of(exam, "?band=%C4%B0yi")) == ["Dee 1", "Eli 2", "Fay 3"]
+    for query in ["?band=iyi", "?band=A+B&band=A+B"] {
+      expect is_bad_field(shortlist_of(exam, query), "band")
+    }
   })
 }
 

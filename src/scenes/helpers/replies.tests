@@ -21,10 +21,12 @@ pub fn refusal_of(body: Str) -> (Text, Text) {
   (reply.text_at("field"), reply.text_at("message"))
 }
 
-pub fn names_in(exam: Str) -> List<Text> {
-  page = office().get("{exam}/participants")
+// Returns the names on a page of participants.
+pub fn names_on(page: Reply) -> List<Text> {
   List.filled_by(page.int_at("participants.size"), at => page.text_at("participants.{at}.name"))
 }
+
+pub fn names_in(exam: Str) -> List<Text> { names_on(office().get("{exam}/participants")) }
 
 pub fn results_of(exam: Str) -> List<Text> {
   ["key", "scores", "report"].map(page => {

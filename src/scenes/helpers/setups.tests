@@ -16,7 +16,7 @@ pub fn exam_with_bands(bands: Str) -> Text {
 
 pub const pass_or_fail = `[{"name":"pass","min_score":66},{"name":"fail","min_score":0}]`
 
-fn situation(
+pub fn situation(
   topic: Str = "Safety",
   responses: List<Text> = ["Leave", "Phone", "Wait"],
 ) -> PlainSituation {
