@@ -1,10 +1,15 @@
 // Score bands. The office fixes them before anyone answers.
 import json { Json }
-import ./label { Label, label_key }
+import unicode
+import ./label { Label }
 
 pub type Score = Int where 0 <= it <= 100
 
 pub data Band is Json { name: Label, min_score: Score }
+
+// Two bands have the same name if they have the same key, which ignores case and the spaces around
+// a name. It isn't `reading_key`, even in a new exam, so two bands' names may read the same.
+pub fn band_key(name: Str) -> Text { unicode.name_key(name) }
 
 // The highest band comes first. The last starts at 0, so every score has one.
 pub type Bands = List<Band>
@@ -12,7 +17,7 @@ pub type Bands = List<Band>
     every lower in 0..it.size {
       every higher in 0..lower { it[higher].min_score > it[lower].min_score }
     }, "must go from the highest min_score to the lowest",
-    Set.of(it.map(band => label_key(band.name))).size == it.size, "must have different names"
+    Set.of(it.map(band => band_key(band.name))).size == it.size, "must have different names"
 
 pub const default_bands: Bands = [
   Band { name: "strong", min_score: 85 },

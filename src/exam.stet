@@ -1,17 +1,18 @@
 // What the hiring office writes: an exam's situations and its settings. None of it changes once the
 // exam is created. A first exam and its later rounds, which are exams too, make a series.
 import ./bands { Bands, default_bands }
-import ./label { Label, has_words, label_key }
+import ./label { Label }
+import ./old_wording { old_is_visible, old_reading_key }
 import ./wording { is_visible, reading_key }
 
 pub const max_situations = 100
 pub const max_responses = 8
 
 pub type Prompt = Text
-  where it.size <= 4_000 and has_words(it), "must be 1 to 4000 bytes, not blank"
+  where it.size <= 4_000 and old_is_visible(it), "must be 1 to 4000 bytes, not blank"
 
 pub type ResponseText = Text
-  where it.size <= 1_000 and has_words(it), "must be 1 to 1000 bytes, not blank"
+  where it.size <= 1_000 and old_is_visible(it), "must be 1 to 1000 bytes, not blank"
 
 pub type ResponseCount = Int where 2 <= it <= max_responses
 
@@ -26,8 +27,8 @@ pub type Situations = List<Situation>
 // The share of the teachers who have to put two responses in the same order for it to be clear.
 pub type AgreementPercent = Int where 60 <= it <= 100
 
-// How an exam tells whether two topics are one. Older builds went by `label_key`, and their exams
-// and all of those exams' rounds still do, so that their results stay the same.
+// How an exam tells whether two topics are one. Only the exams that older builds saved, and all of
+// their rounds, go `by_label`, so that their results stay the same. These names are in saved data.
 pub type TopicMatch = by_label | by_reading
 
 pub data Exam {
@@ -50,7 +51,7 @@ pub fn Exam.is_same_test(self, other: Exam) -> Bool {
 // Two of this exam's topics are one if they have the same key.
 pub fn Exam.topic_key(self, topic: Str) -> Text {
   match @topic_match {
-    :by_label => label_key(topic)
+    :by_label => old_reading_key(topic)
     :by_reading => reading_key(topic)
   }
 }

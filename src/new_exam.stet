@@ -2,11 +2,11 @@
 // invisible texts that older builds took, so these repeat them with stricter texts. A fault is then
 // reported as the request is read, in its order among the others.
 import json { Json }
-import ./bands { Band, Score, default_bands }
+import ./bands { Band, Score, band_key, default_bands }
 import ./exam {
   AgreementPercent, Exam, Prompt, ResponseText, Situation, max_responses, max_situations,
 }
-import ./label { NewLabel, label_key }
+import ./label { NewLabel }
 import ./wording { is_visible }
 
 pub type NewPrompt = Prompt where is_visible(it), "must be 1 to 4000 bytes, not blank"
@@ -27,7 +27,7 @@ pub type NewBands = List<NewBand>
     every lower in 0..it.size {
       every higher in 0..lower { it[higher].min_score > it[lower].min_score }
     }, "must go from the highest min_score to the lowest",
-    Set.of(it.map(band => label_key(band.name))).size == it.size, "must have different names"
+    Set.of(it.map(band => band_key(band.name))).size == it.size, "must have different names"
 
 const default_new_bands: NewBands =
   default_bands.map(it => NewBand { name: it.name, min_score: it.min_score })

@@ -5,9 +5,8 @@ import json { Json }
 import server/http { Request }
 import server/verbs { Verbs }
 import ./access { Office, Parameters }
-import ./bands { Bands, Score }
+import ./bands { Bands, Score, band_key }
 import ./key { Key }
-import ./label { label_key }
 import ./paging { PageQuery, Paged }
 import ./result_routes { is_own_row, score_row }
 import ./score_report { ApplicantResult }
@@ -86,13 +85,13 @@ fn candidate(
 }
 
 fn min_score_of(bands: Bands, name: Str) -> Score {
-  // A + in an address arrives as a space, which `label_key` would drop, so A+ would match A.
+  // A + in an address arrives as a space, which `band_key` would drop, so A+ would match A.
   if name.starts_with(" ") or name.ends_with(" ") {
     problem = error.bad_request("must not begin or end with a space, so write a plus as %2B")
     fail error.with_field(problem, "band")
   }
 
-  wanted = label_key(name)
-  bands.first_where(band => label_key(band.name) == wanted)?.min_score
+  wanted = band_key(name)
+  bands.first_where(band => band_key(band.name) == wanted)?.min_score
     else fail error.with_field(error.bad_request("must be one of the exam's bands"), "band")
 }
