@@ -2,17 +2,18 @@
 import json { Json }
 import unicode
 import ./label { Label }
+import ./text_rule { Saved, TextRule }
 
 pub type Score = Int where 0 <= it <= 100
 
-pub data Band is Json { name: Label, min_score: Score }
+pub data Band<Rule: TextRule = Saved> is Json { name: Label<Rule>, min_score: Score }
 
 // Two bands have the same name if they have the same key, which ignores case and the spaces around
 // a name. It isn't `reading_key`, even in a new exam, so two bands' names may read the same.
 pub fn band_key(name: Str) -> Text { unicode.name_key(name) }
 
 // The highest band comes first. The last starts at 0, so every score has one.
-pub type Bands = List<Band>
+pub type Bands<Rule: TextRule = Saved> = List<Band<Rule>>
   where it.last()?.min_score == 0, "must end with a band whose min_score is 0",
     every lower in 0..it.size {
       every higher in 0..lower { it[higher].min_score > it[lower].min_score }

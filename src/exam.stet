@@ -1,27 +1,33 @@
 // What the hiring office writes: an exam's situations and its settings. None of it changes once the
 // exam is created. A first exam and its later rounds, which are exams too, make a series.
+import json { Json }
 import ./bands { Bands, default_bands }
 import ./label { Label }
-import ./old_wording { old_is_visible, old_reading_key }
+import ./old_wording { old_reading_key }
+import ./text_rule { Saved, TextRule }
 import ./wording { is_visible, reading_key }
 
-pub const max_situations = 100
-pub const max_responses = 8
+const max_situations = 100
+const max_responses = 8
 
-pub type Prompt = Text
-  where it.size <= 4_000 and old_is_visible(it), "must be 1 to 4000 bytes, not blank"
+pub type Prompt<Rule: TextRule = Saved> = Text
+  where it.size <= 4_000 and Rule.accepts(it), "must be 1 to 4000 bytes, not blank"
 
-pub type ResponseText = Text
-  where it.size <= 1_000 and old_is_visible(it), "must be 1 to 1000 bytes, not blank"
+pub type ResponseText<Rule: TextRule = Saved> = Text
+  where it.size <= 1_000 and Rule.accepts(it), "must be 1 to 1000 bytes, not blank"
 
 pub type ResponseCount = Int where 2 <= it <= max_responses
 
-pub type Responses = List<ResponseText>
+pub type Responses<Rule: TextRule = Saved> = List<ResponseText<Rule>>
   where 2 <= it.size <= max_responses, "must have 2 to 8 responses"
 
-pub data Situation { topic: Label, prompt: Prompt, responses: Responses }
+pub data Situation<Rule: TextRule = Saved> is Json {
+  topic: Label<Rule>,
+  prompt: Prompt<Rule>,
+  responses: Responses<Rule>,
+}
 
-pub type Situations = List<Situation>
+pub type Situations<Rule: TextRule = Saved> = List<Situation<Rule>>
   where 1 <= it.size <= max_situations, "must have 1 to 100 situations"
 
 // The share of the teachers who have to put two responses in the same order for it to be clear.

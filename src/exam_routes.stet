@@ -6,7 +6,7 @@ import server/verbs { Verbs }
 import ./access { Office }
 import ./bands { Band }
 import ./exam { Exam, find_doubled }
-import ./label { NewLabel }
+import ./label { Label }
 import ./new_exam { NewExam }
 import ./paging { PageQuery, Paged }
 import ./paper { Question }
@@ -14,6 +14,7 @@ import ./participant { Role }
 import ./ranking { Letter }
 import ./scoring { possible_points }
 import ./state { State, database }
+import ./text_rule { New }
 
 pub fn add_routes(edit router: http.Router<Text>) {
   router.read("GET /exams", list)
@@ -55,7 +56,7 @@ fn check_distinct_responses(exam: Exam) {
   }
 }
 
-data NewRound is Json { title: NewLabel }
+data NewRound is Json { title: Label<New> }
 
 fn start_round(office: Office, request: Request, exam_id: Str, new: NewRound) -> Response {
   database.write(request, office.staff, (state, tx) => {
@@ -66,7 +67,7 @@ fn start_round(office: Office, request: Request, exam_id: Str, new: NewRound) ->
   })
 }
 
-fn new_round(state: State, exam_id: Str, title: NewLabel) -> Exam {
+fn new_round(state: State, exam_id: Str, title: Label<New>) -> Exam {
   // A round is refused for just these reasons.
   claim succeeds
     == (state.exams.row(exam_id) is some(asked)

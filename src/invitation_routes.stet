@@ -5,10 +5,11 @@ import server/auth
 import server/http { Created, Request, Response }
 import server/verbs { Verbs }
 import ./access { Office }
-import ./label { NewLabel }
+import ./label { Label }
 import ./paging { PageQuery, Paged }
 import ./participant { Participant, Role, name_in_exam }
 import ./state { database }
+import ./text_rule { New }
 
 pub fn add_routes(edit router: http.Router<Text>) {
   router.write("POST /exams/:exam_id/participants", invite)
@@ -16,7 +17,7 @@ pub fn add_routes(edit router: http.Router<Text>) {
   router.write("DELETE /exams/:exam_id/participants/:id", withdraw)
 }
 
-data Invitation is Json { name: NewLabel, role: Role }
+data Invitation is Json { name: Label<New>, role: Role }
 data ParticipantEntry is Json { id: Text, name: Text, role: Role, handed_in: Bool }
 
 fn invite(office: Office, request: Request, exam_id: Str, invitation: Invitation) -> Response {

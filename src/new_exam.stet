@@ -1,47 +1,25 @@
-// An exam as the office sends it. The saved types in ./exam and ./bands have to go on reading the
-// invisible texts that older builds took, so these repeat them with stricter texts. A fault is then
-// reported as the request is read, in its order among the others.
+// An exam as the office sends it.
 import json { Json }
-import ./bands { Band, Score, band_key, default_bands }
-import ./exam {
-  AgreementPercent, Exam, Prompt, ResponseText, Situation, max_responses, max_situations,
-}
-import ./label { NewLabel }
-import ./wording { is_visible }
+import ./bands { Band, Bands, default_bands }
+import ./exam { AgreementPercent, Exam, Situation, Situations }
+import ./label { Label }
+import ./text_rule { New }
 
-pub type NewPrompt = Prompt where is_visible(it), "must be 1 to 4000 bytes, not blank"
-pub type NewResponse = ResponseText where is_visible(it), "must be 1 to 1000 bytes, not blank"
-
-pub type NewResponses = List<NewResponse>
-  where 2 <= it.size <= max_responses, "must have 2 to 8 responses"
-
-pub data NewSituation is Json { topic: NewLabel, prompt: NewPrompt, responses: NewResponses }
-
-pub type NewSituations = List<NewSituation>
-  where 1 <= it.size <= max_situations, "must have 1 to 100 situations"
-
-pub data NewBand is Json { name: NewLabel, min_score: Score }
-
-pub type NewBands = List<NewBand>
-  where it.last()?.min_score == 0, "must end with a band whose min_score is 0",
-    every lower in 0..it.size {
-      every higher in 0..lower { it[higher].min_score > it[lower].min_score }
-    }, "must go from the highest min_score to the lowest",
-    Set.of(it.map(band => band_key(band.name))).size == it.size, "must have different names"
-
-const default_new_bands: NewBands =
-  default_bands.map(it => NewBand { name: it.name, min_score: it.min_score })
+const default_new_bands: Bands<New> =
+  default_bands.map(it => Band { name: it.name, min_score: it.min_score })
 
 pub data NewExam is Json {
-  title: NewLabel,
+  title: Label<New>,
   agreement_percent: AgreementPercent = 75,
-  bands: NewBands = default_new_bands,
-  situations: NewSituations,
+  bands: Bands<New> = default_new_bands,
+  situations: Situations<New>,
 }
 
 pub fn NewExam.to_exam(self) -> Exam {
   claim result.has_visible_texts()
 
+  // A `New` text converts to a `Saved` one, but a list or a record of them doesn't. So each is
+  // built again, even the responses.
   Exam {
     title: @title,
     agreement_percent: @agreement_percent,
