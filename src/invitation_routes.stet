@@ -8,7 +8,7 @@ import ./access { Office }
 import ./label { Label }
 import ./paging { PageQuery, Paged }
 import ./participant { Participant, Role, name_in_exam }
-import ./state { database }
+import ./state { State, database }
 import ./text_rule { New }
 
 pub fn add_routes(edit router: http.Router<Text>) {
@@ -30,8 +30,7 @@ fn invite(office: Office, request: Request, exam_id: Str, invitation: Invitation
 
     (id, token) = (tx.new_id(), auth.new_token())
     person = Participant { exam_id, role, name, token_hash: token.hash, round_of: exam.round_of }
-    if state.participants.count_by(it => it.name, name_in_exam(person)) > 0
-        or state.has_namesake(id, person) {
+    if is_name_taken(state, id, person) {
       fail error.conflict("Someone of that name is already invited.", code: "already_invited")
     }
 
@@ -40,6 +39,14 @@ fn invite(office: Office, request: Request, exam_id: Str, invitation: Invitation
       .respond()
       .with_token("token", token)
   })
+}
+
+// In a valid state, `has_namesake` finds the names in this exam too, since nobody has missed an
+// open exam. But the rule on names in one exam is proved from any rows at all, even ones that are
+// filed under the wrong series, and that proof needs the first test.
+fn is_name_taken(state: State, id: Str, person: Participant) -> Bool {
+  state.participants.count_by(it => it.name, name_in_exam(person)) > 0
+    or state.has_namesake(id, person)
 }
 
 data ParticipantPage { participants: List<ParticipantEntry>, next: Text? }

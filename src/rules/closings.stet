@@ -15,11 +15,11 @@ inline fn keep_closing_rules(before: State, after: State, edit tx: Tx) {
 fn closed_is_final(before: State, after: State) -> Bool {
   State { participants, vault, closings, marks, .. } = after
   nobody_leaves = participants.all_old_rows(before.participants, it => not closings.has(it.exam_id))
-  nobody_joins =
+  nobody_enters =
     participants.all_new_values(before.participants, it => it.exam_id, id => not closings.has(id))
 
   nobody_leaves
-    and nobody_joins
+    and nobody_enters
     and vault.all_changes(before.vault, change => not closings.has(change.exam_id))
     and closings.all_old_rows(before.closings, _ => false)
     and marks.all_changes(before.marks, ((exam_id, _), _, _) => not before.closings.has(exam_id))

@@ -18,7 +18,7 @@ inline fn keep_exam_rules(before: State, after: State, edit tx: Tx) {
 
   kept_topics = tx.keeps_rule(
     "a new first exam joins topics that read the same",
-    new_series_join_topics(before, after),
+    new_first_exams_join_topics(before, after),
   )
   proved require kept_topics
 
@@ -36,7 +36,7 @@ inline fn keep_exam_rules(before: State, after: State, edit tx: Tx) {
   }
 }
 
-fn new_series_join_topics(before: State, after: State) -> Bool {
+fn new_first_exams_join_topics(before: State, after: State) -> Bool {
   after.exams.all_changes(before.exams, (_, _, now) => {
     exam = now else return true
     exam.round_of is not none or exam.topic_match is :by_reading

@@ -10,11 +10,13 @@ inline fn keep_invitation_rules(before: State, after: State, edit tx: Tx) {
   kept_roles = tx.keeps_rule("an invitation is never edited", roles_are_fixed)
   proved require kept_roles
 
-  kept_series =
-    tx.keeps_rule("an invitation is in its exam's series", invitations_follow_exams(before, after))
+  kept_series = tx.keeps_rule(
+    "an invitation is in its exam's series",
+    new_invitations_follow_exams(before, after),
+  )
   proved require kept_series
 
-  kept_panel = tx.keeps_rule("a round has no teachers", teachers_join_first_exams(before, after))
+  kept_panel = tx.keeps_rule("a round has no teachers", no_teacher_enters_a_round(before, after))
   proved require kept_panel
 
   kept_names = tx.keeps_rule(
@@ -43,7 +45,7 @@ inline fn keep_invitation_rules(before: State, after: State, edit tx: Tx) {
   )
 }
 
-fn invitations_follow_exams(before: State, after: State) -> Bool {
+fn new_invitations_follow_exams(before: State, after: State) -> Bool {
   after.participants.all_new_values(
     before.participants,
     it => (it.exam_id, it.round_of),
@@ -51,7 +53,7 @@ fn invitations_follow_exams(before: State, after: State) -> Bool {
   )
 }
 
-fn teachers_join_first_exams(before: State, after: State) -> Bool {
+fn no_teacher_enters_a_round(before: State, after: State) -> Bool {
   after.participants.all_changes(before.participants, (_, _, now) => {
     person = now else return true
     person.role is :applicant or person.round_of is none
