@@ -5,6 +5,7 @@ import server/http { Request, Response, SignedIn }
 import server/verbs { Verbs }
 import ./access
 import ./exam { Exam }
+import ./lookups { open_exam }
 import ./paper { Question, shows_exam }
 import ./participant { Participant, Role }
 import ./ranking { Sheet, is_complete, ranks_all }
@@ -79,7 +80,7 @@ fn accept_sheet(edit state: State, id: Str, person: Participant, sheet: Sheet) {
     fail error.conflict("Your rankings are already sealed.", code: "already_handed_in")
   }
 
-  check_complete(state.open_exam(person.exam_id), sheet)
+  check_complete(open_exam(state, person.exam_id), sheet)
   state.vault.seal(id, person, sheet)
 }
 

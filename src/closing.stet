@@ -6,6 +6,7 @@ import server/verbs { Verbs }
 import ./access { Office }
 import ./exam { Exam }
 import ./key { Key, build_key, leaves_out_just, with_left_out }
+import ./lookups { first_exam_id, open_exam }
 import ./scoring { Marks }
 import ./state { Closing, State, database, min_teachers }
 import ./validity { has_right_key, has_right_marks, is_valid }
@@ -31,7 +32,7 @@ fn close(
     close_exam(edit state, exam_id, leave_out, tx.now)
     closed = Closed {
       closed_at: tx.now,
-      teachers: state.vault.count(state.first_exam_id(exam_id), :teacher),
+      teachers: state.vault.count(first_exam_id(state, exam_id), :teacher),
       applicants: state.vault.count(exam_id, :applicant),
     }
 
@@ -72,7 +73,7 @@ fn close_exam(edit state: State, exam_id: Str, leave_out: [Int], now: Moment) {
         none => old state.vault.count(exam_id, :teacher) >= 3
       })
 
-  exam = state.open_exam(exam_id)
+  exam = open_exam(state, exam_id)
   check_leave_out(leave_out, exam.situations.size)
   key = key_for(state, exam_id, exam, leave_out)
   for (id, marks) in state.vault.mark_applicants(exam_id, key) {

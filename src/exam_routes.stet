@@ -7,6 +7,7 @@ import ./access { Office }
 import ./bands { Band }
 import ./exam { Exam, find_doubled }
 import ./label { Label }
+import ./lookups { closed_exam, first_exam_id }
 import ./new_exam { NewExam }
 import ./paging { PageQuery, Paged }
 import ./paper { Question }
@@ -80,8 +81,8 @@ fn new_round(state: State, exam_id: Str, title: Label<New>) -> Exam {
     result.has_visible_texts() and result.has_distinct_responses()
   }
 
-  first_id = state.first_exam_id(exam_id)
-  (first, closing) = state.closed_exam(first_id)
+  first_id = first_exam_id(state, exam_id)
+  (first, closing) = closed_exam(state, first_id)
   if possible_points(closing.key) == 0 {
     fail error.conflict("The exam has no points to earn.", code: "not_reusable")
   }

@@ -6,6 +6,7 @@ import server/http { Created, Request, Response }
 import server/verbs { Verbs }
 import ./access { Office }
 import ./label { Label }
+import ./lookups { open_exam }
 import ./paging { PageQuery, Paged }
 import ./participant { Participant, Role, name_in_exam }
 import ./state { State, database }
@@ -22,7 +23,7 @@ data ParticipantEntry is Json { id: Text, name: Text, role: Role, handed_in: Boo
 
 fn invite(office: Office, request: Request, exam_id: Str, invitation: Invitation) -> Response {
   database.write(request, office.staff, (state, tx) => {
-    exam = state.open_exam(exam_id)
+    exam = open_exam(state, exam_id)
     Invitation { name, role } = invitation
     if role is :teacher and exam.round_of is not none {
       fail error.conflict("A round is scored by the first exam's teachers.", code: "panel_is_fixed")
@@ -76,7 +77,7 @@ fn withdraw(office: Office, request: Request, exam_id: Str, id: Str) -> Response
     person = error.found(state.participants.get(id))
     if person.exam_id != exam_id { fail error.not_found() }
 
-    _ = state.open_exam(exam_id)
+    _ = open_exam(state, exam_id)
     state.vault.discard(id, person)
     state.participants.remove(id)
     http.empty(204)

@@ -5,14 +5,14 @@ import server/verbs { Verbs }
 import ./access { Office }
 import ./bands { Bands }
 import ./by_exam
-import ./exam { Exam }
 import ./key { Key }
 import ./key_report { SituationReport, lists_the_dropped, needs_rewriting, situation_reports }
+import ./lookups { closed_exam }
 import ./paging { PageQuery, Paged }
 import ./score_report {
   ApplicantResult, BandCount, TopicSummary, counts_bands, shows_band, shows_marks, summarizes,
 }
-import ./state { Closing, State, database }
+import ./state { State, database }
 import ./topics { Topic, topics_of }
 
 pub fn add_routes(edit router: http.Router<Text>) {
@@ -29,11 +29,11 @@ fn show_key(_: Office, request: Request, exam_id: Str) -> AnswerKey {
 
 fn answer_key(state: State, exam_id: Str) -> AnswerKey {
   claim succeeds == state.is_closed(exam_id)
-  claim if succeeds and state.closed_exam(exam_id) returns (exam, closing) {
+  claim if succeeds and closed_exam(state, exam_id) returns (exam, closing) {
     result.situations == situation_reports(exam, closing.key)
   }
 
-  (exam, closing) = state.closed_exam(exam_id)
+  (exam, closing) = closed_exam(state, exam_id)
   AnswerKey { situations: situation_reports(exam, closing.key) }
 }
 
@@ -53,7 +53,7 @@ fn show_report(_: Office, request: Request, exam_id: Str) -> Report {
 
 fn report_on(state: State, exam_id: Str) -> Report {
   claim succeeds == state.is_closed(exam_id)
-  claim if succeeds and state.closed_exam(exam_id) returns (exam, closing) {
+  claim if succeeds and closed_exam(state, exam_id) returns (exam, closing) {
     saved = state.marks.entries().filter(row => row.0.0 == exam_id).map(row => row.1)
     topics = topics_of(exam, closing.key)
     result.applicants == saved.size
@@ -63,7 +63,7 @@ fn report_on(state: State, exam_id: Str) -> Report {
       and lists_the_dropped(result.needs_rewriting, exam, closing.key)
   }
 
-  (exam, closing) = state.closed_exam(exam_id)
+  (exam, closing) = closed_exam(state, exam_id)
   everyone = by_exam.rows_of(state.marks, exam_id).map(row => row.1)
   Report {
     title: exam.title,
@@ -102,14 +102,14 @@ fn score_page(state: State, exam_id: Str, query: PageQuery) -> ScorePage {
   claim succeeds == state.is_closed(exam_id)
 
   // Which rows are on a page is only tested.
-  claim if succeeds and state.closed_exam(exam_id) returns (exam, closing) {
+  claim if succeeds and closed_exam(state, exam_id) returns (exam, closing) {
     topics = topics_of(exam, closing.key)
     every shown in result.applicants {
       is_own_row(shown, state, exam_id, exam.bands, closing.key, topics)
     }
   }
 
-  (exam, closing) = state.closed_exam(exam_id)
+  (exam, closing) = closed_exam(state, exam_id)
   topics = topics_of(exam, closing.key)
   page = state.marks.all().under(exam_id).page(query.from, query.limit, (row_key, _) => {
     score_row(state, exam_id, row_key.1, exam.bands, closing.key, topics)

@@ -7,6 +7,7 @@ import server/verbs { Verbs }
 import ./access { Office, Parameters }
 import ./bands { Bands, Score, band_key }
 import ./key { Key }
+import ./lookups { closed_exam, first_exam_id }
 import ./paging { PageQuery, Paged }
 import ./result_routes { is_own_row, score_row }
 import ./score_report { ApplicantResult }
@@ -39,7 +40,7 @@ fn show_shortlist(
 ) -> ShortlistPage {
   database.read(
     request,
-    state => shortlist_page(state, state.first_exam_id(exam_id), filter.band, query),
+    state => shortlist_page(state, first_exam_id(state, exam_id), filter.band, query),
   )
 }
 
@@ -47,7 +48,7 @@ fn shortlist_page(state: State, first_id: Str, band: Text?, query: PageQuery) ->
   claim if fails and band is none { not state.is_closed(first_id) }
 
   // Which rows are on a page, and their places, are only tested.
-  claim if succeeds and state.closed_exam(first_id) returns (first, closing) {
+  claim if succeeds and closed_exam(state, first_id) returns (first, closing) {
     topics = topics_of(first, closing.key)
     every shown in result.applicants {
       is_own_row(shown.row.value, state, shown.exam, first.bands, closing.key, topics)
@@ -55,7 +56,7 @@ fn shortlist_page(state: State, first_id: Str, band: Text?, query: PageQuery) ->
   }
 
   // Every round has the first exam's situations, bands and key.
-  (first, closing) = state.closed_exam(first_id)
+  (first, closing) = closed_exam(state, first_id)
   topics = topics_of(first, closing.key)
   lowest = if band is some(name) { min_score_of(first.bands, name) } else { 0 }
   standings = state.marks.all_by(it => it.standing).under(first_id).through((first_id, -lowest))

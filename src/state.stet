@@ -33,32 +33,6 @@ pub State is store.Tables
 
 pub const database = saved_state.Database<State>.new()
 
-// Returns the exam for a change that needs it to be open.
-pub fn State.open_exam(self, exam_id: Str) -> Exam {
-  if @closings.has(exam_id) { fail error.conflict("The exam is closed.", code: "closed") }
-
-  error.found(@exams.get(exam_id))
-}
-
-// Returns the id of the first exam in this one's series, which is its own unless it's a round.
-pub fn State.first_exam_id(self, exam_id: Str) -> Text {
-  error.found(@exams.read(exam_id, exam => copy exam.round_of)) else exam_id
-}
-
-// Returns an exam whose results may be read.
-pub fn State.closed_exam(self, exam_id: Str) -> (Exam, Closing) {
-  claim succeeds == @is_closed(exam_id)
-  claim if succeeds {
-    @exams.row(exam_id) == result.0 and @closings.row(exam_id) == result.1
-  }
-
-  exam = error.found(@exams.get(exam_id))
-  closing = @closings.get(exam_id)
-    else fail error.conflict("There's no key until the exam is closed.", code: "not_closed")
-
-  (exam, closing)
-}
-
 pub spec fn State.is_closed(self, exam_id: Str) -> Bool {
   @exams.row(exam_id) is not none and @closings.row(exam_id) is not none
 }

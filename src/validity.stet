@@ -2,7 +2,7 @@
 // prove that it keeps this true. None of it runs.
 import ./bands { Score, band_for }
 import ./key { build_key, is_from_teachers }
-import ./participant { Participant, Role, name_in_series }
+import ./participant { Role, name_in_series }
 import ./scoring { is_marked }
 import ./state { State }
 import ./wording { reading_key }
