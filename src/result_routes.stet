@@ -3,17 +3,16 @@ import json { Json }
 import server/http { Request }
 import server/verbs { Verbs }
 import ./access { Office }
-import ./bands { Bands }
 import ./by_exam
-import ./key { Key }
 import ./key_report { SituationReport, lists_the_dropped, needs_rewriting, situation_reports }
 import ./lookups { closed_exam }
 import ./paging { PageQuery, Paged }
 import ./score_report {
-  ApplicantResult, BandCount, TopicSummary, counts_bands, shows_band, shows_marks, summarizes,
+  ApplicantResult, BandCount, Rubric, TopicSummary, counts_bands, rubric_of, summarizes,
 }
+import ./score_rows { is_own_row, score_row }
 import ./state { State, database }
-import ./topics { Topic, topics_of }
+import ./topics { topics_of }
 
 pub fn add_routes(edit router: http.Router<Text>) {
   router.read("GET /exams/:exam_id/key", show_key)
@@ -83,55 +82,20 @@ fn list_scores(_: Office<Paged>, request: Request, exam_id: Str, query: PageQuer
   database.read(request, state => score_page(state, exam_id, query))
 }
 
-// Whether the row has the name, marks and band of the applicant whose id it has.
-pub spec fn is_own_row(
-  shown: ApplicantResult,
-  state: State,
-  exam_id: Str,
-  bands: Bands,
-  key: Key,
-  topics: [Topic],
-) -> Bool {
-  state.participants.row(shown.id)?.name == shown.name
-    and state.marks.row((exam_id, shown.id)) is some(marks)
-    and shows_marks(shown, marks, key, topics)
-    and shows_band(shown, bands)
-}
-
 fn score_page(state: State, exam_id: Str, query: PageQuery) -> ScorePage {
   claim succeeds == state.is_closed(exam_id)
 
   // Which rows are on a page is only tested.
   claim if succeeds and closed_exam(state, exam_id) returns (exam, closing) {
-    topics = topics_of(exam, closing.key)
-    every shown in result.applicants {
-      is_own_row(shown, state, exam_id, exam.bands, closing.key, topics)
-    }
+    saved = Rubric { bands: exam.bands, key: closing.key, topics: topics_of(exam, closing.key) }
+    every shown in result.applicants { is_own_row(shown, state, exam_id, saved) }
   }
 
   (exam, closing) = closed_exam(state, exam_id)
-  topics = topics_of(exam, closing.key)
-  page = state.marks.all().under(exam_id).page(query.from, query.limit, (row_key, _) => {
-    score_row(state, exam_id, row_key.1, exam.bands, closing.key, topics)
-  })
+  rubric = rubric_of(exam, closing.key)
+  page = state.marks.all()
+    .under(exam_id)
+    .page(query.from, query.limit, (row_key, _) => { score_row(state, exam_id, row_key.1, rubric) })
 
   ScorePage { applicants: page.items, next: page.next }
-}
-
-pub fn score_row(
-  state: State,
-  exam_id: Str,
-  id: Str,
-  bands: Bands,
-  key: Key,
-  topics: [Topic],
-) -> ApplicantResult? {
-  claim (result is none) == (state.marks.row((exam_id, id)) is none)
-  claim if result is some(shown) {
-    shown.id == id and is_own_row(shown, state, exam_id, bands, key, topics)
-  }
-
-  marks = try state.marks.get((exam_id, id))
-  person = state.participants.get(id) else panic("nobody is withdrawn from a closed exam")
-  score_report.applicant_result(id, person.name, marks, bands, key, topics)
 }

@@ -1,9 +1,20 @@
 // What the office is told about the applicants. A score is null where there were no points to earn.
 import json { Json }
 import ./bands { Band, Bands, Score, band_for }
+import ./exam { Exam }
 import ./key { Key }
 import ./scoring { Marks, is_percentage, possible_points, score_of }
-import ./topics { Topic }
+import ./topics { Topic, topics_of }
+
+// What an applicant's marks are shown against. It's the same throughout a series.
+pub data Rubric { bands: Bands, key: Key, topics: List<Topic> }
+
+pub fn rubric_of(take exam: Exam, take key: Key) -> Rubric {
+  require key.size == exam.situations.size
+
+  topics = topics_of(exam, key)
+  Rubric { bands: take exam.bands, key, topics }
+}
 
 pub data TopicResult { topic: Text, earned: Int, possible: Int, score: Score? }
 pub TopicResult is Json { writes_null = true }
@@ -55,18 +66,13 @@ pub spec fn shows_band(shown: ApplicantResult, bands: [Band]) -> Bool {
   }
 }
 
-pub fn applicant_result(
-  id: Str,
-  name: Str,
-  marks: Marks,
-  bands: Bands,
-  key: Key,
-  topics: [Topic],
-) -> ApplicantResult {
-  claim result.id == id and result.name == name and shows_marks(result, marks, key, topics)
-  claim shows_band(result, bands)
+pub fn applicant_result(id: Str, name: Str, marks: Marks, rubric: Rubric) -> ApplicantResult {
+  claim result.id == id
+    and result.name == name
+    and shows_marks(result, marks, rubric.key, rubric.topics)
+  claim shows_band(result, rubric.bands)
   claim match result.score {
-    some(score) => result.band == band_for(bands, score).name
+    some(score) => result.band == band_for(rubric.bands, score).name
     none => result.band is none
   }
 
@@ -74,10 +80,10 @@ pub fn applicant_result(
     id,
     name,
     earned: marks.points.sum(),
-    possible: possible_points(key),
+    possible: possible_points(rubric.key),
     score: marks.score,
-    band: band_name(bands, marks),
-    topics: topics.map(topic => {
+    band: band_name(rubric.bands, marks),
+    topics: rubric.topics.map(topic => {
       (earned, possible) = (topic.earned(marks), topic.possible)
       TopicResult { topic: topic.name, earned, possible, score: score_of(earned, possible) }
     }),
@@ -85,15 +91,13 @@ pub fn applicant_result(
 }
 
 pub proof fn equal_scores_get_the_same_band(
-  bands: Bands,
-  key: Key,
-  topics: [Topic],
+  rubric: Rubric,
   ids: (Text, Text),
   names: (Text, Text),
   marks: (Marks, Marks),
 ) {
-  claim if applicant_result(ids.0, names.0, marks.0, bands, key, topics) returns one
-      and applicant_result(ids.1, names.1, marks.1, bands, key, topics) returns other
+  claim if applicant_result(ids.0, names.0, marks.0, rubric) returns one
+      and applicant_result(ids.1, names.1, marks.1, rubric) returns other
       and one.score == other.score {
     one.band == other.band
   }

@@ -6,14 +6,13 @@ import server/http { Request }
 import server/verbs { Verbs }
 import ./access { Office, Parameters }
 import ./bands { Bands, Score, band_key }
-import ./key { Key }
 import ./lookups { closed_exam, first_exam_id }
 import ./paging { PageQuery, Paged }
-import ./result_routes { is_own_row, score_row }
-import ./score_report { ApplicantResult }
+import ./score_report { ApplicantResult, Rubric, rubric_of }
+import ./score_rows { is_own_row, score_row }
 import ./standings { place_of }
 import ./state { State, database }
-import ./topics { Topic, topics_of }
+import ./topics { topics_of }
 
 pub fn add_routes(edit router: http.Router<Text>) {
   router.read("GET /exams/:exam_id/shortlist", show_shortlist)
@@ -49,38 +48,26 @@ fn shortlist_page(state: State, first_id: Str, band: Text?, query: PageQuery) ->
 
   // Which rows are on a page, and their places, are only tested.
   claim if succeeds and closed_exam(state, first_id) returns (first, closing) {
-    topics = topics_of(first, closing.key)
-    every shown in result.applicants {
-      is_own_row(shown.row.value, state, shown.exam, first.bands, closing.key, topics)
-    }
+    saved = Rubric { bands: first.bands, key: closing.key, topics: topics_of(first, closing.key) }
+    every shown in result.applicants { is_own_row(shown.row.value, state, shown.exam, saved) }
   }
 
   // Every round has the first exam's situations, bands and key.
   (first, closing) = closed_exam(state, first_id)
-  topics = topics_of(first, closing.key)
-  lowest = if band is some(name) { min_score_of(first.bands, name) } else { 0 }
+  rubric = rubric_of(first, closing.key)
+  lowest = if band is some(name) { min_score_of(rubric.bands, name) } else { 0 }
   standings = state.marks.all_by(it => it.standing).under(first_id).through((first_id, -lowest))
   page = standings.page(query.from, query.limit, ((exam_id, id), _) => {
-    candidate(state, first_id, exam_id, id, first.bands, closing.key, topics)
+    candidate(state, first_id, exam_id, id, rubric)
   })
 
   ShortlistPage { applicants: page.items, next: page.next }
 }
 
-fn candidate(
-  state: State,
-  first_id: Str,
-  exam_id: Str,
-  id: Str,
-  bands: Bands,
-  key: Key,
-  topics: [Topic],
-) -> Candidate? {
-  claim if result is some(shown) {
-    is_own_row(shown.row.value, state, shown.exam, bands, key, topics)
-  }
+fn candidate(state: State, first_id: Str, exam_id: Str, id: Str, rubric: Rubric) -> Candidate? {
+  claim if result is some(shown) { is_own_row(shown.row.value, state, shown.exam, rubric) }
 
-  row = try score_row(state, exam_id, id, bands, key, topics)
+  row = try score_row(state, exam_id, id, rubric)
   score = row.score else panic("the index has only marks with a score")
   Candidate { row: Flat(row), exam: exam_id, place: place_of(state.marks, first_id, score) }
 }
