@@ -10,7 +10,7 @@ pub data Band<Rule: TextRule = Saved> is Json { name: Label<Rule>, min_score: Sc
 
 // Two bands have the same name if they have the same key, which ignores case and the spaces around
 // a name. It isn't `reading_key`, even in a new exam, so two bands' names may read the same.
-pub fn band_key(name: Str) -> Text { unicode.name_key(name) }
+fn band_key(name: Str) -> Text { unicode.name_key(name) }
 
 // The highest band comes first. The last starts at 0, so every score has one.
 pub type Bands<Rule: TextRule = Saved> = List<Band<Rule>>
@@ -26,6 +26,11 @@ pub const default_bands: Bands = [
   Band { name: "borderline", min_score: 55 },
   Band { name: "low", min_score: 0 },
 ]
+
+pub fn band_named(bands: Bands, name: Str) -> Band? {
+  wanted = band_key(name)
+  bands.first_where(band => band_key(band.name) == wanted)
+}
 
 // Returns the highest band that the score reaches. It's given only the whole-number score, so that
 // two applicants who are shown the same score can't be told apart by a fraction.

@@ -5,7 +5,7 @@ import json { Json }
 import server/http { Request }
 import server/verbs { Verbs }
 import ./access { Office, Parameters }
-import ./bands { Bands, Score, band_key }
+import ./bands { Band, Bands, band_named }
 import ./lookups { closed_exam, first_exam_id }
 import ./paging { PageQuery, Paged }
 import ./score_report { ApplicantResult, Rubric, rubric_of }
@@ -55,7 +55,7 @@ fn shortlist_page(state: State, first_id: Str, band: Text?, query: PageQuery) ->
   // Every round has the first exam's situations, bands and key.
   (first, closing) = closed_exam(state, first_id)
   rubric = rubric_of(first, closing.key)
-  lowest = if band is some(name) { min_score_of(rubric.bands, name) } else { 0 }
+  lowest = if band is some(name) { requested_band(rubric.bands, name).min_score } else { 0 }
   standings = state.marks.all_by(it => it.standing).under(first_id).through((first_id, -lowest))
   page = standings.page(query.from, query.limit, ((exam_id, id), _) => {
     candidate(state, first_id, exam_id, id, rubric)
@@ -72,14 +72,18 @@ fn candidate(state: State, first_id: Str, exam_id: Str, id: Str, rubric: Rubric)
   Candidate { row: Flat(row), exam: exam_id, place: place_of(state.marks, first_id, score) }
 }
 
-fn min_score_of(bands: Bands, name: Str) -> Score {
-  // A + in an address arrives as a space, which `band_key` would drop, so A+ would match A.
+// Returns the band that `?band=` asks for, or refuses the request.
+fn requested_band(bands: Bands, name: Str) -> Band {
+  check_no_lost_plus(name)
+  band_named(bands, name)
+    else fail error.with_field(error.bad_request("must be one of the exam's bands"), "band")
+}
+
+// A + in an address arrives as a space, which `band_named` ignores at either end. So A+ would be
+// taken for A.
+fn check_no_lost_plus(name: Str) {
   if name.starts_with(" ") or name.ends_with(" ") {
     problem = error.bad_request("must not begin or end with a space, so write a plus as %2B")
     fail error.with_field(problem, "band")
   }
-
-  wanted = band_key(name)
-  bands.first_where(band => band_key(band.name) == wanted)?.min_score
-    else fail error.with_field(error.bad_request("must be one of the exam's bands"), "band")
 }
