@@ -1,5 +1,6 @@
 // Who is calling: the office by a token from the settings, or a participant by their invitation's.
 import error
+import format
 import url
 import server/auth
 import server/config
@@ -11,30 +12,30 @@ import ./state { State, database }
 pub const office_role = 1
 const participant_role = 0
 
-// The query parameters that one of the office's routes reads.
-pub trait Parameters { const names: List<Text> }
+pub data NoQuery is http.Query {}
 
-pub type NoParameters {}
-pub NoParameters is Parameters { names = [] }
+// The query parameters that a record reads, which are its fields.
+const parameters_of<Q: http.Query>: List<Str> = format.names_of<Q, http.InQuery>()
 
-// A member of the hiring office, whose address has no parameter but P's. Any other would be
-// ignored, and a slip could then close an exam for good. They all see every exam.
-pub check Office<P = NoParameters> { pub readonly staff: http.Staff<Text> }
+// A member of the hiring office. They all see every exam.
+// Q and R are the query records that the handler takes, and an address with any other parameter is
+// refused. It would otherwise be ignored, and a slip could then close an exam for good.
+pub check Office<Q = NoQuery, R = NoQuery> { pub readonly staff: http.Staff<Text> }
 
-pub Office<P: Parameters> is verbs.Caller<Text> {
+pub Office<Q: http.Query, R: http.Query> is verbs.Caller<Text> {
   checks = ["known parameters"]
 
   fn enter(_by: http.Staff<Text>, request: http.Request) {
     (_, query) = request.target().cut('?')
     for parameter in url.parse_query(query else "") {
-      if not P.names.has(parameter.name) {
+      if not parameters_of<Q>.has(parameter.name) and not parameters_of<R>.has(parameter.name) {
         problem = error.bad_request("isn't a query parameter that this route takes")
         fail error.with_field(problem, parameter.name)
       }
     }
   }
 
-  fn admit(take by: http.Staff<Text>, _given: (), edit _tx: verbs.NoDatabase) -> Office<P> {
+  fn admit(take by: http.Staff<Text>, _given: (), edit _tx: verbs.NoDatabase) -> Office<Q, R> {
     Office { staff: by }
   }
 }

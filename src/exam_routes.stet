@@ -9,7 +9,7 @@ import ./exam { Exam, find_doubled }
 import ./label { Label }
 import ./lookups { closed_exam, first_exam_id }
 import ./new_exam { NewExam }
-import ./paging { PageQuery, Paged }
+import ./paging { PageQuery }
 import ./paper { Question }
 import ./participant { Role }
 import ./ranking { Letter }
@@ -103,7 +103,7 @@ ExamEntry is Json { writes_null = true }
 data ExamPage { exams: List<ExamEntry>, next: Text? }
 ExamPage is Json { writes_null = true }
 
-fn list(_: Office<Paged>, request: Request, query: PageQuery) -> ExamPage {
+fn list(_: Office<PageQuery>, request: Request, query: PageQuery) -> ExamPage {
   database.read(request, state => {
     page = state.exams.all().page(query.from, query.limit, (id, exam) => ExamEntry {
       id,

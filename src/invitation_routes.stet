@@ -7,7 +7,7 @@ import server/verbs { Verbs }
 import ./access { Office }
 import ./label { Label }
 import ./lookups { open_exam }
-import ./paging { PageQuery, Paged }
+import ./paging { PageQuery }
 import ./participant { Participant, Role, name_in_exam }
 import ./state { State, database }
 import ./text_rule { New }
@@ -53,7 +53,7 @@ fn is_name_taken(state: State, id: Str, person: Participant) -> Bool {
 data ParticipantPage { participants: List<ParticipantEntry>, next: Text? }
 ParticipantPage is Json { writes_null = true }
 
-fn list(_: Office<Paged>, request: Request, exam_id: Str, query: PageQuery) -> ParticipantPage {
+fn list(_: Office<PageQuery>, request: Request, exam_id: Str, query: PageQuery) -> ParticipantPage {
   database.read(request, state => {
     if not state.exams.has(exam_id) { fail error.not_found() }
 

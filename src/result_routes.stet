@@ -6,7 +6,7 @@ import ./access { Office }
 import ./by_exam
 import ./key_report { SituationReport, lists_the_dropped, needs_rewriting, situation_reports }
 import ./lookups { closed_exam }
-import ./paging { PageQuery, Paged }
+import ./paging { PageQuery }
 import ./score_report {
   ApplicantResult, BandCount, Rubric, TopicSummary, counts_bands, rubric_of, summarizes,
 }
@@ -78,7 +78,12 @@ fn report_on(state: State, exam_id: Str) -> Report {
 data ScorePage { applicants: List<ApplicantResult>, next: Text? }
 ScorePage is Json { writes_null = true }
 
-fn list_scores(_: Office<Paged>, request: Request, exam_id: Str, query: PageQuery) -> ScorePage {
+fn list_scores(
+  _: Office<PageQuery>,
+  request: Request,
+  exam_id: Str,
+  query: PageQuery,
+) -> ScorePage {
   database.read(request, state => score_page(state, exam_id, query))
 }
 

@@ -4,10 +4,10 @@ import format { Flat }
 import json { Json }
 import server/http { Request }
 import server/verbs { Verbs }
-import ./access { Office, Parameters }
+import ./access { Office }
 import ./bands { Band, Bands, band_named }
 import ./lookups { closed_exam, first_exam_id }
-import ./paging { PageQuery, Paged }
+import ./paging { PageQuery }
 import ./score_report { ApplicantResult, Rubric, rubric_of }
 import ./score_rows { is_own_row, score_row }
 import ./standings { place_of }
@@ -27,11 +27,8 @@ ShortlistPage is Json { writes_null = true }
 data BandQuery { band: Text? }
 BandQuery is http.Query { null_is_none = false }
 
-type PagedByBand {}
-PagedByBand is Parameters { names = Paged.names + ["band"] }
-
 fn show_shortlist(
-  _: Office<PagedByBand>,
+  _: Office<BandQuery, PageQuery>,
   request: Request,
   exam_id: Str,
   filter: BandQuery,
