@@ -6,9 +6,10 @@ import server/verbs { Verbs }
 import ./access { Office }
 import ./exam { Exam }
 import ./key { Key, build_key, leaves_out_just, with_left_out }
-import ./lookups { first_exam_id, open_exam }
+import ./lookups { open_exam }
 import ./scoring { Marks }
 import ./state { Closing, State, database, min_teachers }
+import ./turnout { turnout_of }
 import ./validity { has_right_key, has_right_marks, is_valid }
 
 pub fn add_routes(edit router: http.Router<Text>) {
@@ -32,8 +33,8 @@ fn close(
     close_exam(edit state, exam_id, leave_out, tx.now)
     closed = Closed {
       closed_at: tx.now,
-      teachers: state.vault.count(first_exam_id(state, exam_id), :teacher),
-      applicants: state.vault.count(exam_id, :applicant),
+      teachers: turnout_of(state, exam_id, :teacher).handed_in,
+      applicants: turnout_of(state, exam_id, :applicant).handed_in,
     }
 
     http.json_of(200, closed)
@@ -68,8 +69,8 @@ fn close_exam(edit state: State, exam_id: Str, leave_out: [Int], now: Moment) {
       and old state.closings.row(exam_id) is none
       and is_sound_list(leave_out, asked.situations.size)
       and match asked.round_of {
-        some(first_id) =>
-          old state.closings.row(first_id) is some(first) and counts_none_of(first.key, leave_out)
+        some(series_id) =>
+          old state.closings.row(series_id) is some(first) and counts_none_of(first.key, leave_out)
         none => old state.vault.count(exam_id, :teacher) >= 3
       })
 
@@ -111,8 +112,8 @@ fn check_leave_out(numbers: [Int], situation_count: Size) {
 }
 
 fn key_for(state: State, exam_id: Str, exam: Exam, leave_out: [Int]) -> Key {
-  if exam.round_of is some(first_id) {
-    key = state.closings.get(first_id)?.key else panic("a round's first exam is closed")
+  if exam.round_of is some(series_id) {
+    key = state.closings.get(series_id)?.key else panic("a round's first exam is closed")
 
     // The same rankings have to score the same in every round, so a round can't drop any more.
     if with_left_out(key, leave_out) != key {

@@ -1,5 +1,5 @@
 // What the hiring office writes: an exam's situations and its settings. None of it changes once the
-// exam is created. A first exam and its later rounds, which are exams too, make a series.
+// exam is created. A later round is an exam too.
 import json { Json }
 import ./bands { Bands, default_bands }
 import ./label { Label }
@@ -42,7 +42,7 @@ pub data Exam {
   agreement_percent: AgreementPercent = 75,
   bands: Bands = default_bands,
   situations: Situations,
-  round_of: Text? = none,               // the first exam's id, if this is a round
+  round_of: Text? = none,               // the series' id, if this is a round
   topic_match: TopicMatch = :by_label,  // The default is for exams that older builds saved.
 }
 

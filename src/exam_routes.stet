@@ -7,15 +7,15 @@ import ./access { Office }
 import ./bands { Band }
 import ./exam { Exam, find_doubled }
 import ./label { Label }
-import ./lookups { closed_exam, first_exam_id }
+import ./lookups { closed_exam, find_series_id }
 import ./new_exam { NewExam }
 import ./paging { PageQuery }
 import ./paper { Question }
-import ./participant { Role }
 import ./ranking { Letter }
 import ./scoring { possible_points }
 import ./state { State, database }
 import ./text_rule { New }
+import ./turnout { Turnout, turnout_of }
 
 pub fn add_routes(edit router: http.Router<Text>) {
   router.read("GET /exams", list)
@@ -81,8 +81,8 @@ fn new_round(state: State, exam_id: Str, title: Label<New>) -> Exam {
     result.has_visible_texts() and result.has_distinct_responses()
   }
 
-  first_id = first_exam_id(state, exam_id)
-  (first, closing) = closed_exam(state, first_id)
+  series_id = find_series_id(state, exam_id)
+  (first, closing) = closed_exam(state, series_id)
   if possible_points(closing.key) == 0 {
     fail error.conflict("The exam has no points to earn.", code: "not_reusable")
   }
@@ -94,7 +94,7 @@ fn new_round(state: State, exam_id: Str, title: Label<New>) -> Exam {
     )
   }
 
-  Exam { ..first, title, round_of: first_id }
+  Exam { ..first, title, round_of: series_id }
 }
 
 data ExamEntry { id: Text, title: Text, is_open: Bool, round_of: Text? }
@@ -115,8 +115,6 @@ fn list(_: Office<PageQuery>, request: Request, query: PageQuery) -> ExamPage {
     ExamPage { exams: page.items, next: page.next }
   })
 }
-
-data Turnout is Json { invited: Int, handed_in: Int }
 
 data ExamDetails {
   id: Text,
@@ -142,16 +140,9 @@ fn show(_: Office, request: Request, exam_id: Str) -> ExamDetails {
       round_of: exam.round_of,
       agreement_percent: exam.agreement_percent,
       bands: exam.bands,
-      teachers: turnout(state, exam.round_of else exam_id, :teacher),
-      applicants: turnout(state, exam_id, :applicant),
+      teachers: turnout_of(state, exam_id, :teacher),
+      applicants: turnout_of(state, exam_id, :applicant),
       situations: paper.questions(exam),
     }
   })
-}
-
-fn turnout(state: State, exam_id: Str, role: Role) -> Turnout {
-  Turnout {
-    invited: state.invited_count(exam_id, role),
-    handed_in: state.vault.count(exam_id, role),
-  }
 }

@@ -1,6 +1,7 @@
 // Finding the exam that a request names, and refusing the request if that's missing or isn't ready.
 import error
 import ./exam { Exam }
+import ./series { series_id_of }
 import ./state { Closing, State }
 
 // Returns the exam for a change that needs it to be open.
@@ -24,7 +25,7 @@ pub fn closed_exam(state: State, exam_id: Str) -> (Exam, Closing) {
   (exam, closing)
 }
 
-// Returns the id of the first exam in this one's series, which is its own unless it's a round.
-pub fn first_exam_id(state: State, exam_id: Str) -> Text {
-  error.found(state.exams.read(exam_id, exam => copy exam.round_of)) else exam_id
+// Returns the id of the series that this exam or round is in.
+pub fn find_series_id(state: State, exam_id: Str) -> Text {
+  series_id_of(exam_id, error.found(state.exams.read(exam_id, exam => copy exam.round_of)))
 }

@@ -1,6 +1,7 @@
 // A teacher or an applicant whom the office has invited to one exam.
 import server/store
 import ./label { Label }
+import ./series { series_id_of }
 import ./wording { reading_key }
 
 pub table Role | max_per_exam: Int {
@@ -18,16 +19,13 @@ pub data Participant {
   round_of: Text? = none,  // the same as their exam's, so that an index can go by series
 }
 
-// A series goes by its first exam's id.
-pub fn Participant.series_id(self) -> Text { @round_of else @exam_id }
-
 // This leaves out the role, so nobody is invited to vote twice, or to both vote and apply.
 pub fn name_in_exam(person: Participant) -> (Text, Text) {
   (person.exam_id, reading_key(person.name))
 }
 
 pub fn name_in_series(person: Participant) -> (Text, Text) {
-  (person.series_id(), reading_key(person.name))
+  (series_id_of(person.exam_id, person.round_of), reading_key(person.name))
 }
 
 pub data ParticipantIndexes {
@@ -44,7 +42,9 @@ pub ParticipantIndexes is store.Indexes<Text, Participant> {
     @exam.add(person.exam_id)
     @role.add((person.exam_id, person.role.name))
     @token.add_unique(person.token_hash)
-    if person.role is :applicant { @series_applicants.add(person.series_id()) }
+    if person.role is :applicant {
+      @series_applicants.add(series_id_of(person.exam_id, person.round_of))
+    }
 
     // Names that an older build saved may read the same, and a unique index wouldn't start on them.
     // `State.rules` keeps new ones unique.

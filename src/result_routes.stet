@@ -13,6 +13,7 @@ import ./score_report {
 import ./score_rows { is_own_row, score_row }
 import ./state { State, database }
 import ./topics { topics_of }
+import ./turnout { turnout_of }
 
 pub fn add_routes(edit router: http.Router<Text>) {
   router.read("GET /exams/:exam_id/key", show_key)
@@ -67,7 +68,7 @@ fn report_on(state: State, exam_id: Str) -> Report {
   Report {
     title: exam.title,
     closed_at: closing.closed_at,
-    teachers: state.vault.count(exam.round_of else exam_id, :teacher),
+    teachers: turnout_of(state, exam_id, :teacher).handed_in,
     applicants: everyone.size,
     bands: score_report.band_counts(exam.bands, everyone),
     topics: topics_of(exam, closing.key).map(topic => score_report.topic_summary(topic, everyone)),

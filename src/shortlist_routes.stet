@@ -6,7 +6,7 @@ import server/http { Request }
 import server/verbs { Verbs }
 import ./access { Office }
 import ./bands { Band, Bands, band_named }
-import ./lookups { closed_exam, first_exam_id }
+import ./lookups { closed_exam, find_series_id }
 import ./paging { PageQuery }
 import ./score_report { ApplicantResult, Rubric, rubric_of }
 import ./score_rows { is_own_row, score_row }
@@ -36,37 +36,37 @@ fn show_shortlist(
 ) -> ShortlistPage {
   database.read(
     request,
-    state => shortlist_page(state, first_exam_id(state, exam_id), filter.band, query),
+    state => shortlist_page(state, find_series_id(state, exam_id), filter.band, query),
   )
 }
 
-fn shortlist_page(state: State, first_id: Str, band: Text?, query: PageQuery) -> ShortlistPage {
-  claim if fails and band is none { not state.is_closed(first_id) }
+fn shortlist_page(state: State, series_id: Str, band: Text?, query: PageQuery) -> ShortlistPage {
+  claim if fails and band is none { not state.is_closed(series_id) }
 
   // Which rows are on a page, and their places, are only tested.
-  claim if succeeds and closed_exam(state, first_id) returns (first, closing) {
+  claim if succeeds and closed_exam(state, series_id) returns (first, closing) {
     saved = Rubric { bands: first.bands, key: closing.key, topics: topics_of(first, closing.key) }
     every shown in result.applicants { is_own_row(shown.row.value, state, shown.exam, saved) }
   }
 
   // Every round has the first exam's situations, bands and key.
-  (first, closing) = closed_exam(state, first_id)
+  (first, closing) = closed_exam(state, series_id)
   rubric = rubric_of(first, closing.key)
   lowest = if band is some(name) { requested_band(rubric.bands, name).min_score } else { 0 }
-  standings = state.marks.all_by(it => it.standing).under(first_id).through((first_id, -lowest))
+  standings = state.marks.all_by(it => it.standing).under(series_id).through((series_id, -lowest))
   page = standings.page(query.from, query.limit, ((exam_id, id), _) => {
-    candidate(state, first_id, exam_id, id, rubric)
+    candidate(state, series_id, exam_id, id, rubric)
   })
 
   ShortlistPage { applicants: page.items, next: page.next }
 }
 
-fn candidate(state: State, first_id: Str, exam_id: Str, id: Str, rubric: Rubric) -> Candidate? {
+fn candidate(state: State, series_id: Str, exam_id: Str, id: Str, rubric: Rubric) -> Candidate? {
   claim if result is some(shown) { is_own_row(shown.row.value, state, shown.exam, rubric) }
 
   row = try score_row(state, exam_id, id, rubric)
   score = row.score else panic("the index has only marks with a score")
-  Candidate { row: Flat(row), exam: exam_id, place: place_of(state.marks, first_id, score) }
+  Candidate { row: Flat(row), exam: exam_id, place: place_of(state.marks, series_id, score) }
 }
 
 // Returns the band that `?band=` asks for, or refuses the request.

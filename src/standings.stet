@@ -1,6 +1,7 @@
 // The saved marks of a whole series, in the shortlist's order.
 import server/store
 import ./scoring { Marks }
+import ./series { series_id_of }
 
 // The key is the series, the score negated so that the highest comes first, and the applicant's id.
 // Ids are in the order of invitation.
@@ -9,7 +10,9 @@ pub data MarksIndexes { standing: store.Index<(Text, Int, Text)> }
 pub MarksIndexes is store.Indexes<(Text, Text), Marks> {
   fn add_keys(edit self, row_key: (Text, Text), marks: Marks) {
     (exam_id, id) = row_key
-    if marks.score is some(score) { @standing.add((marks.round_of else exam_id, -score, id)) }
+    if marks.score is some(score) {
+      @standing.add((series_id_of(exam_id, marks.round_of), -score, id))
+    }
   }
 }
 

@@ -7,6 +7,7 @@ import ./key { Key }
 import ./participant {
   Participant, ParticipantIndexes, max_applicants_per_series, name_in_exam, name_in_series,
 }
+import ./series { series_id_of }
 import ./standings { MarksTable }
 import ./validity { closes_rightly, is_valid }
 import ./vault { Vault }

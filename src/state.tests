@@ -198,8 +198,8 @@ test "nothing about a closed exam changes" {
   expect broken_rule(closed, "office", state => save_marks(edit state, 51)) == rule
 }
 
-fn sample_round(first_id: Str = "exam") -> Exam {
-  Exam { ..sample_exam("Fall"), round_of: first_id }
+fn sample_round(series_id: Str = "exam") -> Exam {
+  Exam { ..sample_exam("Fall"), round_of: series_id }
 }
 
 // The first exam is closed, and has two open rounds.

@@ -57,14 +57,14 @@ spec fn closed_exams_have_right_marks(state: State) -> Bool {
 // A round has its first exam's situations and settings, and once it's closed, its key.
 spec fn rounds_repeat_their_first(state: State) -> Bool {
   every round_id: Text {
-    if state.exams.row(round_id) is some(round) and round.round_of is some(first_id) {
-      state.exams.row(first_id) is some(first)
+    if state.exams.row(round_id) is some(round) and round.round_of is some(series_id) {
+      state.exams.row(series_id) is some(first)
         and first.round_of is none
         and round.situations == first.situations
         and round.agreement_percent == first.agreement_percent
         and round.bands == first.bands
         and round.topic_match == first.topic_match
-        and state.closings.row(first_id) is some(first_closing)
+        and state.closings.row(series_id) is some(first_closing)
         and if state.closings.row(round_id) is some(closing) { closing.key == first_closing.key }
     }
   }
@@ -115,7 +115,7 @@ pub spec fn has_right_key(state: State, exam_id: Str) -> Bool {
   state.exams.row(exam_id) is some(exam)
     and state.closings.row(exam_id) is some(closing)
     and match exam.round_of {
-      some(first_id) => state.closings.row(first_id)?.key == closing.key
+      some(series_id) => state.closings.row(series_id)?.key == closing.key
       none => panel.size >= 3
         and build_key(exam, panel) returns _
         and is_from_teachers(closing.key, build_key(exam, panel))

@@ -46,8 +46,8 @@ fn new_first_exams_join_topics(before: State, after: State) -> Bool {
 fn new_rounds_repeat_their_first(before: State, after: State) -> Bool {
   after.exams.all_changes(before.exams, (_, _, now) => {
     round = now else return true
-    first_id = round.round_of else return true
-    first = before.exams.get(first_id) else return false
-    first.round_of is none and before.closings.has(first_id) and round.is_same_test(first)
+    series_id = round.round_of else return true
+    first = before.exams.get(series_id) else return false
+    first.round_of is none and before.closings.has(series_id) and round.is_same_test(first)
   })
 }

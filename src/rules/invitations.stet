@@ -114,7 +114,7 @@ fn within_limits(before: State, after: State) -> Bool {
 
   series_has_room = after.participants.all_new_values(
     before.participants,
-    it => it.series_id(),
+    it => series_id_of(it.exam_id, it.round_of),
     id => after.participants.count_by(it => it.series_applicants, id) <= max_applicants_per_series,
   )
 
