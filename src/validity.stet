@@ -109,7 +109,7 @@ pub spec fn closes_rightly(before: State, after: State) -> Bool {
   }
 }
 
-// NOTES.md gives the 3. It is written out, so that lowering `min_teachers` breaks the proof.
+// README.md gives the 3. It is written out, so that lowering `min_teachers` breaks the proof.
 pub spec fn has_right_key(state: State, exam_id: Str) -> Bool {
   panel = state.vault.panel(exam_id)
   state.exams.row(exam_id) is some(exam)
