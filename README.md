@@ -155,7 +155,7 @@ The numbers in `leave_out` are as the paper shows them, from 1, in any order. Th
 
 Closing is for good, so a slip closes nothing. A number that no situation has, a number that's given twice, or a list of all the situations gets 400 with the field `leave_out`. Any other body that isn't of this form gets 400 too, such as one with a misspelled field.
 
-An exam's rounds leave out what it did. A round can't leave out more, since a whole series is scored by one key: listing a situation that still counts gets 409 `key_is_fixed`, and the round stays open. A situation that's spoiled after the first closing needs a new exam.
+An exam's rounds leave out what it did. A round can't leave out more, since a whole series is scored by one key: listing a situation that still counts gets 409 `key_is_fixed`, and the round stays open. It may list those that its first exam dropped, for any reason. A situation that's spoiled after the first closing needs a new exam.
 
 ### Rounds and the shortlist
 
